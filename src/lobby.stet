@@ -1,0 +1,94 @@
+// The state that all connections share: the rooms, and what each client has yet to be sent. A
+// change runs on a draft, so if it's refused or panics, the state stays as it was.
+import shared_state { SharedState, Table, Tx, Visitor }
+import tasks
+import ./command { Command, Name }
+import ./refusal { Refusal }
+import ./room { ClientId, Message, Room }
+
+const max_outbox_size = 64 << 10  // A client that falls further behind than this is disconnected.
+const output_added = tasks.Notify.new()
+
+// If `is_last` is set, the connection ends once `text` has been sent.
+pub data Outbox { text: Text = "", is_last: Bool = false }
+
+data Client { outbox: Outbox = Outbox {}, room: Name? = none }
+
+pub shared port Shared = SharedState<Lobby>
+
+// A room lasts only while it has a client, so the limit on connections bounds both tables.
+pub type Lobby {
+  clients: Table<ClientId, Client> = Table(),
+  rooms: Table<Name, Room> = Table(),
+  connection_count: Int = 0,
+}
+
+fn Lobby.visit_tables(edit self, edit visitor: Visitor) {
+  @clients.visit(edit visitor)
+  @rooms.visit(edit visitor)
+}
+
+pub fn new() -> SharedState<Lobby> { shared_state.new(Lobby {}, Lobby.visit_tables) }
+
+pub fn Lobby.connect(edit self) -> ClientId {
+  @connection_count += 1
+  client = ClientId(@connection_count)
+  @clients.put(client, Client {})
+  client
+}
+
+pub fn Lobby.disconnect(edit self, edit tx: Tx, client: ClientId) {
+  if @clients.at(client).room is some(room_name) { @leave(edit tx, client, room_name) }
+  @clients.remove(client)
+}
+
+pub fn Lobby.run(edit self, edit tx: Tx, client: ClientId, request: Command) fails Refusal {
+  match request {
+    :help => @tell(edit tx, client, command.help_text)
+    :quit => {
+      @tell(edit tx, client, "Goodbye.\n")
+      @clients.at_to_edit(client).outbox.is_last = true
+    }
+    :join(room_name, name) => @join(edit tx, client, room_name, name)
+    :leave => @leave(edit tx, client, @room_of(client))
+  }
+}
+
+fn Lobby.room_of(self, client: ClientId) -> Name {
+  @clients.at(client).room else fail Refusal.not_in_a_room
+}
+
+fn Lobby.join(edit self, edit tx: Tx, client: ClientId, room_name: Name, name: Name) {
+  if @clients.at(client).room is not none { fail Refusal.in_a_room }
+  messages = @rooms.get_or_insert(room_name, Room()).join(client, name)
+  @clients.at_to_edit(client).room = room_name
+  @deliver(edit tx, messages)
+}
+
+fn Lobby.leave(edit self, edit tx: Tx, client: ClientId, room_name: Name) {
+  messages = @rooms.at_to_edit(room_name).leave(client)
+  if @rooms.at(room_name).is_empty() { @rooms.remove(room_name) }
+  @clients.at_to_edit(client).room = none
+  @deliver(edit tx, messages)
+}
+
+fn Lobby.deliver(edit self, edit tx: Tx, messages: [Message]) {
+  for message in messages { @tell(edit tx, message.to, message.text) }
+}
+
+pub fn Lobby.tell(edit self, edit tx: Tx, client: ClientId, text: Str) {
+  edit outbox = @clients.at_to_edit(client).outbox
+  if outbox.is_last { return }
+  outbox.is_last = outbox.text.size + text.size > max_outbox_size
+  outbox.text.add(if outbox.is_last { "You fell too far behind. Goodbye.\n" } else { text })
+  tx.wake_all(output_signal(client))
+}
+
+// Wakes a client's task when something is added to its outbox.
+pub fn output_signal(client: ClientId) -> tasks.Notify { output_added.derive(Int(client)) }
+
+pub fn Lobby.has_output(self, client: ClientId) -> Bool { @clients.at(client).outbox.text != "" }
+
+pub fn Lobby.take_outbox(edit self, client: ClientId) -> Outbox {
+  replace(edit @clients.at_to_edit(client).outbox, Outbox {})
+}

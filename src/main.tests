@@ -1,0 +1,81 @@
+// These tests run the real main on a simulated network and clock, so a wait takes no time and a
+// race between clients can be repeated.
+import tasks
+import server/scenarios { checkpoint, close, send_sigterm, write_bytes }
+
+fn with_server(scenario: fn()) {
+  scenarios.run(main, settings: ["--listen", "127.0.0.1:8090"], scenario)
+}
+
+// Sends text on the named connection, which stays open, and returns what arrives within a second.
+fn send(connection: Str, text: Str) -> Text {
+  write_bytes(connection, text, 1s).bytes().utf8_lossy()
+}
+
+fn receive(connection: Str) -> Text { send(connection, "") }
+
+// Each player joins under the name of their connection, and reads all that they've been sent.
+fn gather(room: Str, names: [Str]) {
+  for name in names { _ = send(name, "join {room} {name}\n") }
+  for name in names { _ = receive(name) }
+}
+
+test "a room hears who joins and leaves, and other rooms don't" with scenarios {
+  with_server(() => {
+    expect receive("ann").starts_with("Room to Breathe")
+    expect send("ann", "join arctic ann\r\n").starts_with("ann joins. In the room: ann.\n")
+    gather("baffin", ["cy"])
+    gather("arctic", ["bob"])
+    expect receive("ann").starts_with("bob joins. In the room: ann, bob.\n")
+
+    expect send("bob", "join baffin bob\n") == "No: you're in a room already. Type leave first.\n"
+    expect send("bob", "leave\n") == "bob leaves.\n"
+    expect receive("ann") == "bob leaves.\n"
+    expect send("bob", "leave\n") == "No: you aren't in a room. Type join ROOM NAME.\n"
+    expect receive("cy") == ""
+  })
+}
+
+test "a name is free again once its connection ends" with scenarios {
+  with_server(() => {
+    gather("arctic", ["ann", "bob"])
+    expect send("other", "join arctic ANN\n").ends_with("has that name.\n")
+    close("ann")
+    expect receive("bob") == "ann leaves.\n"
+    expect send("other", "join arctic ann\n").starts_with("ann joins. In the room: bob, ann.\n")
+  })
+}
+
+test "a mistyped, blank or overlong line doesn't end the connection, but quit does" with scenarios {
+  with_server(() => {
+    _ = receive("ann")
+    expect send("ann", "dive\n \n{"x".repeat(5000)}\n")
+      == "No: that isn't a command. Type help.\nNo: that line is too long.\n"
+    expect send("ann", "help\n").contains("join ROOM NAME")
+
+    reply = write_bytes("ann", "quit\nhelp\n", 1s)
+    expect reply.bytes() == "Goodbye.\n"
+    expect reply.is_closed()
+  })
+}
+
+test "of five players who join at once, four get in" with scenarios {
+  with_server(() => {
+    for i in 0..5 { _ = receive("p{i}") }
+    replies = simulate(only: [], () => tasks.map_index(5, i => send("p{i}", "join arctic p{i}\n")))
+    expect replies.count(reply => reply.contains(" joins.")) == 4
+    expect replies.count(reply => reply == "No: that room is full.\n") == 1
+  })
+}
+
+test "a shutdown says goodbye, and doesn't wait for an idle player" with scenarios {
+  with_server(() => {
+    gather("arctic", ["ann"])
+    since = checkpoint()
+    send_sigterm()
+    expect since.exit_codes() == [0]
+    elapsed_ms = checkpoint().at - since.at
+    expect elapsed_ms < 1000
+    expect receive("ann") == "The server is stopping. Goodbye.\n"
+  })
+}

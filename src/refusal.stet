@@ -1,0 +1,11 @@
+// Each reason why a command may be refused, with what the player is told.
+
+pub table Refusal | message: Str {
+  unknown_command | "that isn't a command. Type help."
+  line_too_long   | "that line is too long."
+  bad_name        | "a name is 1 to 16 letters or digits."
+  in_a_room       | "you're in a room already. Type leave first."
+  not_in_a_room   | "you aren't in a room. Type join ROOM NAME."
+  room_full       | "that room is full."
+  name_taken      | "somebody in that room has that name."
+}

@@ -1,0 +1,74 @@
+// Handles one connection: it passes each line to the lobby, and sends what's in the client's
+// outbox.
+import net
+import shared_state
+import tasks
+import server/listener
+import ./command
+import ./lobby { Shared }
+import ./refusal { Refusal }
+import ./room { ClientId }
+
+const max_line_size = 256
+const greeting: Str = "Room to Breathe, a race under pack ice. Type join ROOM NAME, or help.\n"
+
+pub const options: listener.Options = listener.Options {
+  max_connections: 1000,
+  idle_timeout: 1h,  // A player may be silent through several rivals' turns.
+  shutdown_timeout: 4s,
+  files_per_connection: 0,
+  memory_per_connection: 192 << 10,
+  limits: tasks.Limits { cpu: :per_slice(10s), memory: 4 << 20 },
+}
+
+// However the connection ends, even in a panic, its Session is dropped, and that runs the cleanup.
+unique type Session { client: ClientId } cleanup disconnect(client)
+
+fn disconnect(client: ClientId) {
+  shared_state.change(Shared, (state, tx) => state.disconnect(edit tx, client))
+}
+
+pub fn handle_connection(edit connection: listener.Connection) {
+  session = Session { client: shared_state.change(Shared, (state, _) => state.connect()) }
+  connection.send(greeting)
+  loop {
+    outbox = shared_state.change(Shared, (state, _) => state.take_outbox(session.client))
+    connection.send(outbox.text)
+    if outbox.is_last { return }
+
+    connection.mark_idle()  // A shutdown doesn't wait for a connection that is between commands.
+    line = connection.read_line_or(
+      max_line_size,
+      lobby.output_signal(session.client),
+      () => shared_state.read(Shared, state => state.has_output(session.client)),
+    ) catch :too_long {
+      connection.skip_line()
+      refuse(session.client, :line_too_long)
+      continue
+    }
+
+    if line is some(bytes) and not bytes.trim().is_empty() {
+      run_line(session.client, bytes) catch refusal { refuse(session.client, refusal) }
+    }
+  }
+}
+
+fn run_line(client: ClientId, line: [u8]) fails Refusal {
+  request = command.parse(line)
+  shared_state.change(Shared, (state, tx) => state.run(edit tx, client, request))
+}
+
+// People mistype, and closing the connection would cost them their race, so it stays open.
+fn refuse(client: ClientId, refusal: Refusal) {
+  shared_state.change(Shared, (state, tx) => state.tell(edit tx, client, "No: {refusal.message}\n"))
+}
+
+// The listener calls this whenever a connection ends, unless handle_connection returned normally.
+pub fn send_goodbye(socket: net.Conn, reason: listener.EndReason) {
+  match reason {
+    :full => _ = Net.write(socket, "The server is full. Try again later.\n")
+    :draining => _ = Net.write(socket, "The server is stopping. Goodbye.\n")
+    :idle => _ = Net.write(socket, "You've been silent too long. Goodbye.\n")
+    :too_long | :stopped(_) | :closed | :aborted => {}
+  }
+}

@@ -8,4 +8,6 @@ pub table Refusal | message: Str {
   not_in_a_room   | "you aren't in a room. Type join ROOM NAME."
   room_full       | "that room is full."
   name_taken      | "somebody in that room has that name."
+  no_such_floe    | "there's no such floe."
+  blocked_by_land | "land blocks that shove, and nothing moves."
 }

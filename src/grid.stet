@@ -2,6 +2,7 @@
 
 pub const width = 24
 pub const height = 10
+pub const bay_width = 2  // The far bay is this many columns at the east end.
 
 pub type Column = Int where 0 <= it < width
 pub type Row = Int where 0 <= it < height
@@ -39,6 +40,8 @@ pub fn Cell.neighbors(self) -> List<Cell> {
 pub fn Cell.distance_to(self, other: Cell) -> Int {
   (@column - other.column).abs() + (@row - other.row).abs()
 }
+
+pub fn Cell.is_in_bay(self) -> Bool { @column >= width - bay_width }
 
 pub fn Cell.name(self) -> Text { "{row_letter(@row)}{@column + 1}" }
 

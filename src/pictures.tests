@@ -2,7 +2,9 @@
 // are floes, and anything else is water, as is all that the picture leaves out.
 import ./chart { Chart }
 import ./grid { Cell }
+import ./ice { Ice }
 import ./pack { Floe, Pack }
+import ./sea { Pod, Sea, Whale, WhaleNumber }
 
 pub fn cell(name: Str) -> Cell { grid.parse_cell(name) else panic("no such cell") }
 
@@ -17,5 +19,17 @@ pub fn pack_of(picture: [Str]) -> Pack {
     if not cells.is_empty() { drawn.add(Floe { cells }) }
   }
 
+  drawn
+}
+
+pub fn whale(name: Str) -> Whale {
+  pod = Pod.all.first_where(each => name.starts_with(each.symbol)) else panic("no such pod")
+  Whale { pod, number: WhaleNumber(name[1..].to_int() else panic("no such whale")) }
+}
+
+// `whales` has each one's name and cell, as in ("@1", "b2").
+pub fn sea_of(picture: [Str], whales: [(Str, Str)]) -> Sea {
+  var drawn = Sea(Ice(pack_of(picture)))
+  for (name, place) in whales { drawn.add_whale(whale(name), cell(place)) }
   drawn
 }

@@ -10,4 +10,9 @@ pub table Refusal | message: Str {
   name_taken      | "somebody in that room has that name."
   no_such_floe    | "there's no such floe."
   blocked_by_land | "land blocks that shove, and nothing moves."
+  strands_a_whale | "that shove would leave a whale with no open water in reach."
+  no_such_whale   | "you have no such whale at sea."
+  not_open_water  | "that isn't open water."
+  too_far         | "that's farther than the whale's breath."
+  place_taken     | "a whale is breathing there already."
 }

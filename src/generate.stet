@@ -22,6 +22,8 @@ pub fn new_sea(seed: Seed, pod_count: PodCount) -> Sea {
   for pod in Pod.all[..pod_count] {
     for number in 1..=sea.pod_size {
       whale = Whale { pod, number: WhaleNumber(number) }
+
+      // allow(slow-guard): there are at most 12 whales.
       fresh.add_whale(whale, start_of(whale, pod_count))
     }
   }
@@ -64,6 +66,8 @@ fn scatter_floes(edit rng: Rng, take islands: Chart) -> Pack {
     cells = grow(edit rng, start, size, cell => is_in_pack(cell) and scattered.is_clear(cell))
     if cells.size >= min_floe_size {
       covered += cells.size
+
+      // allow(slow-guard): there are at most 26 floes.
       scattered.add(Floe { cells })
     }
   }

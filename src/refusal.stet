@@ -1,18 +1,21 @@
 // Each reason why a command may be refused, with what the player is told.
 
-pub table Refusal | message: Str {
-  unknown_command | "that isn't a command. Type help."
-  line_too_long   | "that line is too long."
-  bad_name        | "a name is 1 to 16 letters or digits."
-  in_a_room       | "you're in a room already. Type leave first."
-  not_in_a_room   | "you aren't in a room. Type join ROOM NAME."
-  room_full       | "that room is full."
-  name_taken      | "somebody in that room has that name."
-  no_such_floe    | "there's no such floe."
-  blocked_by_land | "land blocks that shove, and nothing moves."
-  strands_a_whale | "that shove would leave a whale with no open water in reach."
-  no_such_whale   | "you have no such whale at sea."
-  not_open_water  | "that isn't open water."
-  too_far         | "that's farther than the whale's breath."
-  place_taken     | "a whale is breathing there already."
+pub table Refusal   | message: Str {
+  unknown_command   | "that isn't a command. Type help."
+  line_too_long     | "that line is too long."
+  bad_name          | "a name is 1 to 16 letters or digits."
+  in_a_room         | "you're in a room already. Type leave first."
+  not_in_a_room     | "you aren't in a room. Type join ROOM NAME."
+  room_full         | "that room is full."
+  name_taken        | "somebody in that room has that name."
+  no_such_floe      | "there's no such floe."
+  blocked_by_land   | "land blocks that shove, and nothing moves."
+  strands_a_whale   | "that shove would leave a whale with no open water in reach."
+  no_such_whale     | "you have no such whale at sea."
+  not_open_water    | "that isn't open water."
+  too_far           | "that's farther than the whale's breath."
+  place_taken       | "a whale is breathing there already."
+  not_your_turn     | "it isn't your turn."
+  too_late_to_shove | "you get one shove a turn, before you swim."
+  has_swum          | "that whale has swum this turn."
 }

@@ -1,0 +1,31 @@
+import ./pictures { cell, sea_of, whale }
+
+test "the map shows outlines, land, frost, marks, and a whale under a floe" {
+  var sea = sea_of(
+    [
+      "..AA.#.#",
+      "...ABB##",
+    ],
+    [("@1", "a2"), ("&1", "c1")],
+  )
+  _ = sea.freeze()
+  _ = sea.shove(0, :west)
+  _ = sea.freeze()
+  lines = draw(sea, Set.of([cell("b1")]), none).lines()
+  expect lines.all(line => line.size < 80)
+  expect lines[1..8].map(line => line.first_bytes(27).trim_end()) == [
+    "    1  2  3  4  5  6  7  8",
+    "     +-----+",
+    "a  ~~|@1  A|~~ // ## // ##",
+    "     +--+  |  +-----+   ##",
+    "b  () ~~|  |::| B   |#####",
+    "        +--+  +-----+",
+    "c  &1 ~~ ~~ ~~ ~~ ~~ ~~ ~~",
+  ]
+}
+
+test "where whales share a cell, each player sees their own" {
+  sea = sea_of([], [("@1", "a1"), ("&2", "a1")])
+  name = each("@1", "&2")
+  expect draw(sea, Set(), whale(name).pod).contains("a  {name}")
+}

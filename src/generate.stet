@@ -6,7 +6,9 @@ import ./ice { Ice }
 import ./pack { Floe, Pack }
 import ./sea { Pod, Sea, Whale, WhaleNumber }
 
-pub type Seed = Int where 0 <= it <= 999_999
+pub const seed_count = 1_000_000
+
+pub type Seed = Int where 0 <= it < seed_count
 pub type PodCount = Int where 1 <= it <= 4
 
 const home_width = 2  // The whales start in this many columns of open water at the west end.

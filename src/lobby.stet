@@ -3,6 +3,7 @@
 import shared_state { SharedState, Table, Tx, Visitor }
 import tasks
 import ./command { Command, Name }
+import ./generate { Seed }
 import ./refusal { Refusal }
 import ./room { ClientId, Message, Room }
 
@@ -51,11 +52,28 @@ pub fn Lobby.run(edit self, edit tx: Tx, client: ClientId, request: Command) fai
     }
     :join(room_name, name) => @join(edit tx, client, room_name, name)
     :leave => @leave(edit tx, client, @room_of(client))
+    :start(chosen) => {
+      seed = chosen else Seed(Random.below(generate.seed_count))
+      @act(edit tx, client, place => place.start(client, seed))
+    }
+    :look(name) => @deliver(edit tx, @rooms.at(@room_of(client)).look(client, name))
   }
 }
 
 fn Lobby.room_of(self, client: ClientId) -> Name {
   @clients.at(client).room else fail Refusal.not_in_a_room
+}
+
+// Changes the client's room, and delivers the news.
+fn Lobby.act(
+  edit self,
+  edit tx: Tx,
+  client: ClientId,
+  action: fn(edit Room) -> List<Message> fails Refusal,
+) {
+  room_name = @room_of(client)
+  messages = action(edit @rooms.at_to_edit(room_name))
+  @deliver(edit tx, messages)
 }
 
 fn Lobby.join(edit self, edit tx: Tx, client: ClientId, room_name: Name, name: Name) {

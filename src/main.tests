@@ -20,6 +20,12 @@ fn gather(room: Str, names: [Str]) {
   for name in names { _ = receive(name) }
 }
 
+fn start_race(names: [Str]) {
+  gather("arctic", names)
+  _ = send(names[0], "start 1\n")
+  for name in names { _ = receive(name) }
+}
+
 test "a room hears who joins and leaves, and other rooms don't" with scenarios {
   with_server(() => {
     expect receive("ann").starts_with("Room to Breathe")
@@ -77,5 +83,40 @@ test "a shutdown says goodbye, and doesn't wait for an idle player" with scenari
     elapsed_ms = checkpoint().at - since.at
     expect elapsed_ms < 1000
     expect receive("ann") == "The server is stopping. Goodbye.\n"
+  })
+}
+
+test "a race starts for the whole room, and each player sees where their own pod can breathe"
+    with scenarios {
+  with_server(() => {
+    gather("arctic", ["ann", "bob"])
+    expect send("ann", "look\n") == "No: no race is on. Type start.\n"
+
+    bobs_view = send("bob", "start 1\n")
+    expect bobs_view.starts_with("bob starts a race on sea 1.\n\nDay 1 of 20.")
+    expect bobs_view.contains("&3 can reach i4 j4 ") and not bobs_view.contains("@3 can reach")
+    expect bobs_view.ends_with("Waiting for ann.\n")
+    expect receive("ann").ends_with("Your turn: shove, swim or end.\n")
+
+    expect send("ann", "look bob\n").contains("&3 can reach i4 j4 ")
+    expect send("ann", "look cy\n") == "No: nobody of that name is racing here.\n"
+    expect send("ann", "start\n") == "No: a race is on already.\n"
+  })
+}
+
+test "a latecomer watches, and a player who drops out passes the turn on" with scenarios {
+  with_server(() => {
+    start_race(["ann", "bob"])
+    expect send("cy", "join arctic cy\n").ends_with("play in the next.\n")
+    expect send("cy", "look\n").contains("@3 can reach")
+
+    close("ann")
+    bobs_view = receive("bob")
+    expect bobs_view.ends_with("Your turn: shove, swim or end.\n") and not bobs_view.contains("@2")
+    expect receive("cy").ends_with("Waiting for bob.\n")
+
+    _ = send("bob", "leave\n")
+    expect receive("cy").contains("The race is over.")
+    expect send("cy", "start\n").ends_with("Your turn: shove, swim or end.\n")
   })
 }

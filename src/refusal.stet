@@ -18,4 +18,8 @@ pub table Refusal   | message: Str {
   not_your_turn     | "it isn't your turn."
   too_late_to_shove | "you get one shove a turn, before you swim."
   has_swum          | "that whale has swum this turn."
+  bad_seed          | "a sea's number is from 0 to 999999."
+  race_is_on        | "a race is on already."
+  no_race           | "no race is on. Type start."
+  no_such_player    | "nobody of that name is racing here."
 }

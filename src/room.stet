@@ -1,31 +1,96 @@
 // A few players who race together. Each method returns what they should be told.
 import ./command { Name }
+import ./generate { PodCount, Seed }
+import ./race { Event, Race }
 import ./refusal { Refusal }
+import ./report { Players }
+import ./sea { Pod }
 
 const max_members = 4
 
 pub type ClientId = distinct Int
 pub data Message { to: ClientId, text: Text }
 
-data Member { client: ClientId, name: Name }
+// A member who joined after the race began has no pod, and watches.
+data Member { client: ClientId, name: Name, pod: Pod? = none }
 
-pub type Room { members: List<Member> = [] }
+// A finished race stays until the next starts or one of its players leaves.
+pub type Room { members: List<Member> = [], race: Race? = none }
 
 pub fn Room.new() -> Room { Room {} }
 
 pub fn Room.is_empty(self) -> Bool { @members.is_empty() }
 
+fn Room.is_racing(self) -> Bool { @race is some(game) and not game.is_over() }
+
 pub fn Room.join(edit self, client: ClientId, name: Name) -> List<Message> {
   if @members.size >= max_members { fail Refusal.room_full }
   if @members.any(member => member.name == name) { fail Refusal.name_taken }
   @members.push(Member { client, name })
+
+  advice = if @is_racing() {
+    "A race is on. You can watch it, and play in the next.\n"
+  } else {
+    "Type start when everyone is here.\n"
+  }
+
   @tell_all("{name} joins. In the room: {@members.map(member => member.name).join(", ")}.\n")
+    + [Message { to: client, text: advice }]
 }
 
 pub fn Room.leave(edit self, client: ClientId) -> List<Message> {
-  messages = @tell_all("{@member(client).name} leaves.\n")
+  Member { name, pod, .. } = @member(client)
+  farewell = @tell_all("{name} leaves.\n")
   @members.retain(member => member.client != client)
-  messages
+  leaving = pod else return farewell
+  if @is_racing() { return farewell + @announce(@game().withdraw(leaving)) }
+
+  @race = none  // Its result would name a player who's gone.
+  for edit member in @members { member.pod = none }
+  farewell
+}
+
+// The members take their turns in the order that they joined.
+pub fn Room.start(edit self, client: ClientId, seed: Seed) -> List<Message> {
+  if @is_racing() { fail Refusal.race_is_on }
+  for at in 0..@members.size { @members[at].pod = Pod.all[at] }
+  @race = Race(generate.new_sea(seed, PodCount(@members.size)))
+  @tell_all("{@member(client).name} starts a race on sea {seed}.\n") + @show_all()
+}
+
+// Marks where the named player's pod can go, or by default the client's own.
+pub fn Room.look(self, client: ClientId, name: Name?) -> List<Message> {
+  game = @race else fail Refusal.no_race
+  reader = @member(client)
+  shown = if name is some(wanted) {
+    @members.first_where(member => member.name == wanted)?.pod else fail Refusal.no_such_player
+  } else {
+    reader.pod
+  }
+
+  [@view(game, reader, shown)]
+}
+
+fn Room.game(self) -> edit Race { @race else panic("the room has no race") }
+
+fn Room.announce(self, events: [Event]) -> List<Message> {
+  news = @tell_all(events.map(event => report.news(event, @players())).join(""))
+  if events.has(:turn_ended) { news + @show_all() } else { news }
+}
+
+fn Room.show_all(self) -> List<Message> {
+  @members.map(member => @view(@game(), member, member.pod))
+}
+
+// With no pod to show, it shows the one whose turn it is.
+fn Room.view(self, game: Race, reader: Member, shown: Pod?) -> Message {
+  text = report.view(game, @players(), shown else game.turn)
+    + report.prompt(game, @players(), reader.pod)
+  Message { to: reader.client, text }
+}
+
+fn Room.players(self) -> Players {
+  Map.of_pairs(@members.filter_map(member => (try member.pod, Text(member.name))))
 }
 
 fn Room.member(self, client: ClientId) -> read Member {

@@ -1,6 +1,9 @@
 // What a player can type.
 import ./generate { Seed }
+import ./grid { Cell, Direction }
+import ./pack { FloeId }
 import ./refusal { Refusal }
+import ./sea { Pod, WhaleNumber }
 
 // Other players see a name, so it can't hold anything that could pass for a message.
 pub type Name = Text where is_name(it)
@@ -9,13 +12,37 @@ fn is_name(word: Str) -> Bool {
   1 <= word.size <= 16 and word.bytes.all(byte => byte is 'a'..='z' | '0'..='9')
 }
 
-pub type Command = help | quit | join(room: Name, name: Name) | leave | start(Seed?) | look(Name?)
+pub data Shove { floe: FloeId, direction: Direction }
+
+// The pod is only given if the player typed its symbol.
+pub data Swim { pod: Pod?, number: WhaleNumber, to: Cell }
+
+pub type Command =
+  | help
+  | quit
+  | join(room: Name, name: Name)
+  | leave
+  | start(Seed?)
+  | look(Name?)
+  | shove(Shove)
+  | swim(Swim)
+  | end
 
 pub const help_text: Str = """
+  Lead your three narwhals east to the far bay. The sooner each arrives, the more it scores.
+  On your turn, shove one floe by one cell, and then swim each whale once.
+  - A floe pushes those in its way. If land or the edge blocks any of them, nothing moves.
+  - A whale swims up to 4 cells, under ice but around land, to free open water.
+  - A whale that a floe has covered can swim only 2, and has to come up on its next turn.
+  - You can't leave any whale without open water in reach.
+  - A crack one cell wide freezes after two nights unused. A floe crushes the new ice.
   Commands:
     join ROOM NAME   enter a room, which is made if it's new
     start [SEA]      race everyone in the room, on a random sea or a numbered one
     look [NAME]      show the map, and where your pod or a rival's can breathe
+    shove FLOE WAY   as in shove K east, or shove k e
+    swim WHALE CELL  as in swim 1 c5
+    end              end your turn, which also ends once every whale has swum
     leave            leave the room, and give up the race
     help, quit
 
@@ -33,6 +60,11 @@ pub fn parse(line: [u8]) -> Command fails Refusal {
     ["start", seed] => :start(some(parse_seed(seed) else fail Refusal.bad_seed))
     ["look"] => :look(none)
     ["look", name] => :look(parse_name(name))
+    ["shove", floe, way] => :shove(parse_shove(floe, way) else fail Refusal.bad_shove)
+    ["shove", ..] => fail Refusal.bad_shove
+    ["swim", whale, cell] => :swim(parse_swim(whale, cell) else fail Refusal.bad_swim)
+    ["swim", ..] => fail Refusal.bad_swim
+    ["end"] => :end
     else => fail Refusal.unknown_command
   }
 }
@@ -41,10 +73,38 @@ fn parse_name(word: Str) -> Name { Name.of(word) else fail Refusal.bad_name }
 
 fn parse_seed(word: Str) -> Seed? { Seed.of(try word.parse_digits(10)) }
 
+fn parse_shove(floe: Str, way: Str) -> Shove? {
+  [letter] = floe.bytes else return none
+  if letter is not 'a'..='z' { return none }
+  direction = try Direction.all.first_where(each => way == each.name or way == each.name[..1])
+  Shove { floe: letter - 'a', direction }
+}
+
+fn parse_swim(whale: Str, cell: Str) -> Swim? {
+  pod = Pod.all.first_where(each => whale.starts_with(each.symbol))
+  digits = whale.trim_prefix(pod?.symbol else "")
+  Swim {
+    pod,
+    number: try WhaleNumber.of(try digits.parse_digits(10)),
+    to: try grid.parse_cell(cell),
+  }
+}
+
 expect parse("  JOIN Arctic  ann2 ") == :join("arctic", "ann2")
 expect parse("join arctic") fails :unknown_command
 expect parse("join arctic a\u{1b}[2J") fails :bad_name
 expect parse("join arctic abcdefghijklmnopq") fails :bad_name
 expect parse("start 999999") == :start(999_999)
 expect parse(each("start 1000000", "start -1", "start now")) fails :bad_seed
+expect parse(each("shove C west", "shove c w")) == :shove(Shove { floe: 2, direction: :west })
+expect parse(each("shove", "shove 1 e", "shove ab e", "shove a up", "shove é e")) fails :bad_shove
+expect parse("swim 3 B1") == :swim(Swim { pod: none, number: 3, to: Cell { column: 0, row: 1 } })
+expect parse("swim &3 b1") is :swim(Swim { pod: some(:second), number: 3, .. })
+expect parse(each("swim 1", "swim 0 a1", "swim 4 a1", "swim @ a1", "swim 1 k1")) fails :bad_swim
 expect parse([0xff]) fails :unknown_command
+
+test "no line makes the parser panic" (verb: Size, first: Text, second: Text) {
+  _ = parse("{["join", "start", "look", "shove", "swim"][verb % 5]} {first} {second}") catch _ {
+    :help
+  }
+}

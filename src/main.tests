@@ -120,3 +120,64 @@ test "a latecomer watches, and a player who drops out passes the turn on" with s
     expect send("cy", "start\n").ends_with("Your turn: shove, swim or end.\n")
   })
 }
+
+test "a turn is played, and everyone hears of it" with scenarios {
+  with_server(() => {
+    start_race(["ann", "bob"])
+    expect send("ann", "shove n north\n") == "No: land blocks that shove, and nothing moves.\n"
+    expect send("ann", "shove z north\n") == "No: there's no such floe.\n"
+    after_shove = send("ann", "shove N west\n")
+    expect after_shove.starts_with("ann shoves N west.\n")
+    expect after_shove.contains("@1, under the ice, can reach b4 c3 a1 b1 c1\n")
+    expect after_shove.ends_with("Your turn: swim or end.\n")
+
+    expect send("ann", "swim 1 d4\n") == "No: that's farther than the whale's breath.\n"
+    expect send("ann", "swim 1 b4\n").starts_with("@1 swims from b2 to b4.\n@2 can reach ")
+    _ = send("ann", "swim @2 e5\n")
+    expect send("ann", "swim 3 f4\n").ends_with("Waiting for bob.\n")
+
+    news = receive("bob")
+    expect news.starts_with(
+      "ann shoves N west.\n@1 swims from b2 to b4.\n@2 swims from e1 to e5.\n"
+    )
+    expect news.ends_with("Your turn: shove, swim or end.\n")
+    expect send("bob", "end\n").starts_with(
+      "bob ends the turn.\n&1 has to come up for air.\n&1 swims from c2 to c1.\nNight falls.\n\nDay 2"
+    )
+  })
+}
+
+test "nobody moves out of turn, from the sidelines, or with a rival's whale" with scenarios {
+  with_server(() => {
+    start_race(["ann", "bob"])
+    gather("arctic", ["cy"])
+    gather("baffin", ["di"])
+    for name in ["ann", "bob"] { _ = receive(name) }
+    before = send("ann", "look\n")
+
+    for line in ["shove n w\n", "swim 1 a1\n", "end\n"] {
+      expect send("bob", line) == "No: it isn't your turn.\n"
+      expect send("cy", line) == "No: you're only watching this race.\n"
+      expect send("di", line) == "No: no race is on. Type start.\n"
+    }
+
+    expect send("ann", "swim &1 a1\n") == "No: you have no such whale at sea.\n"
+    expect send("ann", "look\n") == before
+  })
+}
+
+test "when players start and shove at once, there's one race and one shove" with scenarios {
+  with_server(() => {
+    names: List<Str> = ["ann", "bob", "cy"]
+    gather("arctic", names)
+    replies = simulate(
+      only: [],
+      () => tasks.map(names, name => send(name, "start 1\nshove n w\nshove n e\n")),
+    )
+    for at, name in names {
+      heard = replies[at] + receive(name)
+      expect heard.count(" starts a race") == 1
+      expect heard.count(" shoves ") == 1 and heard.contains("ann shoves N west.")
+    }
+  })
+}

@@ -22,4 +22,7 @@ pub table Refusal   | message: Str {
   race_is_on        | "a race is on already."
   no_race           | "no race is on. Type start."
   no_such_player    | "nobody of that name is racing here."
+  bad_shove         | "name a floe and a direction, as in shove K east."
+  bad_swim          | "name a whale and a cell, as in swim 1 c5."
+  only_watching     | "you're only watching this race."
 }

@@ -15,7 +15,11 @@ pub fn view(game: Race, players: Players, shown: Pod?) -> Text {
     + drawing.draw(game.sea, marked, shown)
     + drawing.legend
     + game.pods.map(pod => pod_line(game, players, pod)).join("")
-    + swimmers.map(whale => reach_line(game, whale)).join("")
+    + reach_lines(game, swimmers)
+}
+
+pub fn reach_lines(game: Race, whales: [Whale]) -> Text {
+  whales.map(whale => reach_line(game, whale)).join("")
 }
 
 fn pod_line(game: Race, players: Players, pod: Pod) -> Text {

@@ -1,10 +1,10 @@
 // A few players who race together. Each method returns what they should be told.
-import ./command { Name }
+import ./command { Name, Shove, Swim }
 import ./generate { PodCount, Seed }
 import ./race { Event, Race }
 import ./refusal { Refusal }
 import ./report { Players }
-import ./sea { Pod }
+import ./sea { Pod, Whale }
 
 const max_members = 4
 
@@ -69,6 +69,39 @@ pub fn Room.look(self, client: ClientId, name: Name?) -> List<Message> {
   }
 
   [@view(game, reader, shown)]
+}
+
+pub fn Room.shove(edit self, client: ClientId, shove: Shove) -> List<Message> {
+  pod = @pod_of(client)
+  event = @game().shove(pod, shove.floe, shove.direction)
+  @announce([event]) + [@view(@game(), @member(client), pod)]
+}
+
+pub fn Room.swim(edit self, client: ClientId, swim: Swim) -> List<Message> {
+  pod = @pod_of(client)
+  if swim.pod is some(named) and named != pod { fail Refusal.no_such_whale }
+
+  edit game = @game()
+  events = game.swim(Whale { pod, number: swim.number }, swim.to)
+  swimmers = game.swimmers(pod)
+  if swimmers.is_empty() {
+    ending = game.end_turn(pod)
+    return @announce(events + ending)
+  }
+
+  remaining = report.reach_lines(@game(), swimmers) + report.prompt(@game(), @players(), pod)
+  @announce(events) + [Message { to: client, text: remaining }]
+}
+
+pub fn Room.end_turn(edit self, client: ClientId) -> List<Message> {
+  pod = @pod_of(client)
+  events = @game().end_turn(pod)
+  @tell_all("{@member(client).name} ends the turn.\n") + @announce(events)
+}
+
+fn Room.pod_of(self, client: ClientId) -> Pod {
+  if not @is_racing() { fail Refusal.no_race }
+  @member(client).pod else fail Refusal.only_watching
 }
 
 fn Room.game(self) -> edit Race { @race else panic("the room has no race") }

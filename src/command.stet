@@ -24,6 +24,7 @@ pub type Command =
   | leave
   | start(Seed?)
   | look(Name?)
+  | preview(Shove)
   | shove(Shove)
   | swim(Swim)
   | end
@@ -41,6 +42,7 @@ pub const help_text: Str = """
     start [SEA]      race everyone in the room, on a random sea or a numbered one
     look [NAME]      show the map, and where your pod or a rival's can breathe
     shove FLOE WAY   as in shove K east, or shove k e
+    try FLOE WAY     see what a shove would do, without making it
     swim WHALE CELL  as in swim 1 c5
     end              end your turn, which also ends once every whale has swum
     leave            leave the room, and give up the race
@@ -61,7 +63,8 @@ pub fn parse(line: [u8]) -> Command fails Refusal {
     ["look"] => :look(none)
     ["look", name] => :look(parse_name(name))
     ["shove", floe, way] => :shove(parse_shove(floe, way) else fail Refusal.bad_shove)
-    ["shove", ..] => fail Refusal.bad_shove
+    ["try", floe, way] => :preview(parse_shove(floe, way) else fail Refusal.bad_shove)
+    ["shove" | "try", ..] => fail Refusal.bad_shove
     ["swim", whale, cell] => :swim(parse_swim(whale, cell) else fail Refusal.bad_swim)
     ["swim", ..] => fail Refusal.bad_swim
     ["end"] => :end

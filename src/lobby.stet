@@ -57,6 +57,7 @@ pub fn Lobby.run(edit self, edit tx: Tx, client: ClientId, request: Command) fai
       @act(edit tx, client, place => place.start(client, seed))
     }
     :look(name) => @deliver(edit tx, @rooms.at(@room_of(client)).look(client, name))
+    :preview(shove) => @deliver(edit tx, @rooms.at(@room_of(client)).preview(client, shove))
     :shove(shove) => @act(edit tx, client, place => place.shove(client, shove))
     :swim(swim) => @act(edit tx, client, place => place.swim(client, swim))
     :end => @act(edit tx, client, place => place.end_turn(client))

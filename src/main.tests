@@ -181,3 +181,18 @@ test "when players start and shove at once, there's one race and one shove" with
     }
   })
 }
+
+test "a player sees which shoves are allowed, and can try one in private" with scenarios {
+  with_server(() => {
+    start_race(["ann", "bob"])
+    before = send("ann", "look\n")
+    expect before.contains("Shoves: A:e B:new C:e ") and before.contains(" N:ew ")
+
+    tried = send("ann", "try n w\n")
+    expect tried.contains("@1, under the ice, can reach b4 c3 a1 b1 c1\n")
+    expect tried.contains("Nothing moves until ann shoves N west.\n")
+    expect send("ann", "try n n\n") == "No: land blocks that shove, and nothing moves.\n"
+    expect send("ann", "look\n") == before
+    expect receive("bob") == ""
+  })
+}

@@ -52,6 +52,15 @@ pub fn Race.swimmers(self, pod: Pod) -> List<Whale> {
   @sea.whales_of(pod).filter(whale => not @swum.has(whale))
 }
 
+// The ways in which a floe could be shoved now.
+pub fn Race.ways_to_shove(self, floe: FloeId) -> List<Direction> {
+  Direction.all.filter(direction => {
+    var imagined = copy @sea
+    _ = imagined.shove(floe, direction) catch _ { return false }
+    true
+  })
+}
+
 pub fn Race.shove(edit self, pod: Pod, nudged: FloeId, direction: Direction) -> Event
     fails Refusal {
   claim if succeeds { old @turn == pod and old @may_shove and not @may_shove }

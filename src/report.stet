@@ -41,7 +41,23 @@ pub fn prompt(game: Race, players: Players, reader: Pod?) -> Text {
   turn =
     game.turn else return "The race is over. {outcome(game, players)} Type start for another.\n"
   if reader != turn { return "Waiting for {players[turn]}.\n" }
-  "Your turn: {if game.may_shove { "shove, " } else { "" }}swim or end.\n"
+  if game.may_shove {
+    shove_lines(game) + "Your turn: shove, swim or end.\n"
+  } else {
+    "Your turn: swim or end.\n"
+  }
+}
+
+// Lists the shoves that are allowed, as in A:ne for floe A to the north or the east.
+fn shove_lines(game: Race) -> Text {
+  var choices = List<Text>()
+  for floe in 0..game.sea.ice.pack.floes.size {
+    ways = game.ways_to_shove(floe).map(direction => direction.name[..1]).join("")
+    if ways != "" { choices.push("{drawing.floe_name(floe)}:{ways}") }
+  }
+
+  if choices.is_empty() { return "No floe can be shoved.\n" }
+  choices.chunks(10).map(some_choices => "Shoves: {some_choices.join(" ")}\n").join("")
 }
 
 fn outcome(game: Race, players: Players) -> Text {

@@ -71,6 +71,17 @@ pub fn Room.look(self, client: ClientId, name: Name?) -> List<Message> {
   [@view(game, reader, shown)]
 }
 
+// Only the client sees the result.
+pub fn Room.preview(self, client: ClientId, shove: Shove) -> List<Message> {
+  pod = @pod_of(client)
+  var imagined = copy @game()
+  event = imagined.shove(pod, shove.floe, shove.direction)
+  text = report.view(imagined, @players(), pod)
+    + "That's only a try. Nothing moves until {report.news(event, @players())}"
+    + report.prompt(@game(), @players(), pod)
+  [Message { to: client, text }]
+}
+
 pub fn Room.shove(edit self, client: ClientId, shove: Shove) -> List<Message> {
   pod = @pod_of(client)
   event = @game().shove(pod, shove.floe, shove.direction)

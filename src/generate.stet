@@ -16,7 +16,7 @@ const max_floes = 26  // Each is named by a letter.
 const min_floe_size = 4
 
 // With much less ice a pod can cross without shoving, and with much more most shoves are blocked.
-const cover_percent = 68
+const cover_percent = 75
 
 pub fn new_sea(seed: Seed, pod_count: PodCount) -> Sea {
   var rng = random.new(seed)
@@ -46,13 +46,16 @@ fn scatter_islands(edit rng: Rng) -> Chart {
     peak = grid.cell_at(column + rng.between(-1, 1), rng.below(grid.height))
       else panic("an island is off the sea")
     size = rng.between(2, 3)
-    land.extend(grow(edit rng, peak, size, is_in_pack))
+    land.extend(grow(edit rng, peak, size, _ => true))
   }
 
   Chart { land }
 }
 
-fn is_in_pack(cell: Cell) -> Bool { cell.column >= home_width and not cell.is_in_bay() }
+// A lane is left along each shore. Without it, the floes are wedged and few can go north or south.
+fn is_in_pack(cell: Cell) -> Bool {
+  cell.column >= home_width and not cell.is_in_bay() and 0 < cell.row < grid.height - 1
+}
 
 fn scatter_floes(edit rng: Rng, take islands: Chart) -> Pack {
   var starts = grid.all_cells().filter(is_in_pack)

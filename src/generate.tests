@@ -1,3 +1,5 @@
+import ./grid { Direction }
+
 fn is_connected(cells: [Cell]) -> Bool {
   var found: List<Cell> = [cells[0]]
   for _ in cells {
@@ -23,4 +25,18 @@ test "a new sea has whole floes, an open bay, and a level start" (seed: Seed, po
 test "the seed decides the ice, whoever is racing" {
   expect new_sea(7, 1).ice.pack.floes == new_sea(7, 4).ice.pack.floes
   expect new_sea(7, 1).ice.pack.floes != new_sea(8, 1).ice.pack.floes
+}
+
+test "there's room to shove floes in every direction" {
+  for direction in Direction.all {
+    allowed = List.filled_by(20, seed => {
+      start = new_sea(Seed(seed), 2).ice.pack
+      List.filled_by(start.floes.size, id => id).count(id => {
+        start.chain(id, direction)
+          .all(each => not start.floes[each].is_blocked(start.chart, direction))
+      })
+    })
+
+    expect allowed.sum() >= 20 * 5
+  }
 }

@@ -94,11 +94,12 @@ test "a race starts for the whole room, and each player sees where their own pod
 
     bobs_view = send("bob", "start 1\n")
     expect bobs_view.starts_with("bob starts a race on sea 1.\n\nDay 1 of 20.")
-    expect bobs_view.contains("&3 can reach i4 j4 ") and not bobs_view.contains("@3 can reach")
+    expect bobs_view.contains("&3 can reach i6 h5 i5 j5 ")
+      and not bobs_view.contains("@3 can reach")
     expect bobs_view.ends_with("Waiting for ann.\n")
     expect receive("ann").ends_with("Your turn: shove, swim or end.\n")
 
-    expect send("ann", "look bob\n").contains("&3 can reach i4 j4 ")
+    expect send("ann", "look bob\n").contains("&3 can reach i6 h5 i5 j5 ")
     expect send("ann", "look cy\n") == "No: nobody of that name is racing here.\n"
     expect send("ann", "start\n") == "No: a race is on already.\n"
   })
@@ -124,21 +125,21 @@ test "a latecomer watches, and a player who drops out passes the turn on" with s
 test "a turn is played, and everyone hears of it" with scenarios {
   with_server(() => {
     start_race(["ann", "bob"])
-    expect send("ann", "shove n north\n") == "No: land blocks that shove, and nothing moves.\n"
+    expect send("ann", "shove d north\n") == "No: land blocks that shove, and nothing moves.\n"
     expect send("ann", "shove z north\n") == "No: there's no such floe.\n"
-    after_shove = send("ann", "shove N west\n")
-    expect after_shove.starts_with("ann shoves N west.\n")
-    expect after_shove.contains("@1, under the ice, can reach b4 c3 a1 b1 c1\n")
+    after_shove = send("ann", "shove M west\n")
+    expect after_shove.starts_with("ann shoves M west.\n")
+    expect after_shove.contains("@1, under the ice, can reach a3 b3 c3 a2 a1 b1 c1\n")
     expect after_shove.ends_with("Your turn: swim or end.\n")
 
     expect send("ann", "swim 1 d4\n") == "No: that's farther than the whale's breath.\n"
-    expect send("ann", "swim 1 b4\n").starts_with("@1 swims from b2 to b4.\n@2 can reach ")
-    _ = send("ann", "swim @2 e5\n")
-    expect send("ann", "swim 3 f4\n").ends_with("Waiting for bob.\n")
+    expect send("ann", "swim 1 c3\n").starts_with("@1 swims from b2 to c3.\n@2 can reach ")
+    _ = send("ann", "swim @2 e4\n")
+    expect send("ann", "swim 3 h5\n").ends_with("Waiting for bob.\n")
 
     news = receive("bob")
     expect news.starts_with(
-      "ann shoves N west.\n@1 swims from b2 to b4.\n@2 swims from e1 to e5.\n"
+      "ann shoves M west.\n@1 swims from b2 to c3.\n@2 swims from e1 to e4.\n"
     )
     expect news.ends_with("Your turn: shove, swim or end.\n")
     expect send("bob", "end\n").starts_with(
@@ -155,7 +156,7 @@ test "nobody moves out of turn, from the sidelines, or with a rival's whale" wit
     for name in ["ann", "bob"] { _ = receive(name) }
     before = send("ann", "look\n")
 
-    for line in ["shove n w\n", "swim 1 a1\n", "end\n"] {
+    for line in ["shove m w\n", "swim 1 a1\n", "end\n"] {
       expect send("bob", line) == "No: it isn't your turn.\n"
       expect send("cy", line) == "No: you're only watching this race.\n"
       expect send("di", line) == "No: no race is on. Type start.\n"
@@ -172,12 +173,12 @@ test "when players start and shove at once, there's one race and one shove" with
     gather("arctic", names)
     replies = simulate(
       only: [],
-      () => tasks.map(names, name => send(name, "start 1\nshove n w\nshove n e\n")),
+      () => tasks.map(names, name => send(name, "start 1\nshove m w\nshove m s\n")),
     )
     for at, name in names {
       heard = replies[at] + receive(name)
       expect heard.count(" starts a race") == 1
-      expect heard.count(" shoves ") == 1 and heard.contains("ann shoves N west.")
+      expect heard.count(" shoves ") == 1 and heard.contains("ann shoves M west.")
     }
   })
 }
@@ -186,12 +187,12 @@ test "a player sees which shoves are allowed, and can try one in private" with s
   with_server(() => {
     start_race(["ann", "bob"])
     before = send("ann", "look\n")
-    expect before.contains("Shoves: A:e B:new C:e ") and before.contains(" N:ew ")
+    expect before.contains("Shoves: A:nesw B:ne C:ne D:ew ") and before.contains(" M:nsw ")
 
-    tried = send("ann", "try n w\n")
-    expect tried.contains("@1, under the ice, can reach b4 c3 a1 b1 c1\n")
-    expect tried.contains("Nothing moves until ann shoves N west.\n")
-    expect send("ann", "try n n\n") == "No: land blocks that shove, and nothing moves.\n"
+    tried = send("ann", "try m w\n")
+    expect tried.contains("@1, under the ice, can reach a3 b3 c3 a2 a1 b1 c1\n")
+    expect tried.contains("Nothing moves until ann shoves M west.\n")
+    expect send("ann", "try d n\n") == "No: land blocks that shove, and nothing moves.\n"
     expect send("ann", "look\n") == before
     expect receive("bob") == ""
   })

@@ -22,6 +22,7 @@ pub type Lobby {
   clients: Table<ClientId, Client> = Table(),
   rooms: Table<Name, Room> = Table(),
   connection_count: Int = 0,
+  turn_limit: Duration,
 }
 
 fn Lobby.visit_tables(edit self, edit visitor: Visitor) {
@@ -29,7 +30,35 @@ fn Lobby.visit_tables(edit self, edit visitor: Visitor) {
   @rooms.visit(edit visitor)
 }
 
-pub fn new() -> SharedState<Lobby> { shared_state.new(Lobby {}, Lobby.visit_tables) }
+pub fn new(turn_limit: Duration) -> SharedState<Lobby> {
+  shared_state.new(Lobby { turn_limit }, Lobby.visit_tables)
+}
+
+// Ends the turns that have taken too long, so that an absent player can't hold up a race.
+pub fn keep_time() {
+  while tasks.sleep(1s) is :woke {
+    now = Clock.monotonic()
+    for room_name in shared_state.read(Shared, state => state.overdue_rooms(now)) {
+      tasks.isolated(
+        () => shared_state.change(Shared, (state, tx) => state.end_overdue_turn(edit tx, room_name))
+      ) catch why {
+        Log.line("couldn't end an overdue turn: {why}")
+      }
+    }
+  }
+}
+
+fn Lobby.overdue_rooms(self, now: MonotonicTime) -> List<Name> {
+  @rooms.keys_where((_, place) => place.is_overdue(now, @turn_limit))
+}
+
+// The player may have moved, or the room may have emptied, since it was found to be overdue.
+fn Lobby.end_overdue_turn(edit self, edit tx: Tx, room_name: Name) {
+  edit place = @rooms.get_to_edit(room_name) else return
+  if not place.is_overdue(Clock.monotonic(), @turn_limit) { return }
+  messages = place.end_overdue_turn()
+  @deliver(edit tx, messages)
+}
 
 pub fn Lobby.connect(edit self) -> ClientId {
   @connection_count += 1

@@ -1,10 +1,10 @@
 // These tests run the real main on a simulated network and clock, so a wait takes no time and a
 // race between clients can be repeated.
 import tasks
-import server/scenarios { checkpoint, close, send_sigterm, write_bytes }
+import server/scenarios { checkpoint, close, send_sigterm, wait, write_bytes }
 
 fn with_server(scenario: fn()) {
-  scenarios.run(main, settings: ["--listen", "127.0.0.1:8090"], scenario)
+  scenarios.run(main, settings: ["--listen", "127.0.0.1:8090", "--turn-seconds", "60"], scenario)
 }
 
 // Sends text on the named connection, which stays open, and returns what arrives within a second.
@@ -195,5 +195,23 @@ test "a player sees which shoves are allowed, and can try one in private" with s
     expect send("ann", "try d n\n") == "No: land blocks that shove, and nothing moves.\n"
     expect send("ann", "look\n") == before
     expect receive("bob") == ""
+  })
+}
+
+test "a turn ends when its time is up, and the next player gets the whole time" with scenarios {
+  with_server(() => {
+    start_race(["ann", "bob"])
+    wait(50s)
+    _ = send("ann", "shove m w\n")
+    expect receive("bob") == "ann shoves M west.\n"
+    wait(10s)
+    news = receive("bob")
+    expect news.starts_with("ann is out of time.\n@1 has to come up for air.\n")
+    expect news.ends_with("Your turn: shove, swim or end.\n")
+
+    wait(50s)
+    expect receive("bob") == ""
+    wait(10s)
+    expect receive("bob").starts_with("bob is out of time.\n")
   })
 }

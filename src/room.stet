@@ -15,7 +15,7 @@ pub data Message { to: ClientId, text: Text }
 data Member { client: ClientId, name: Name, pod: Pod? = none }
 
 // A finished race stays until the next starts or one of its players leaves.
-pub type Room { members: List<Member> = [], race: Race? = none }
+pub type Room { members: List<Member> = [], race: Race? = none, turn_began: MonotonicTime? = none }
 
 pub fn Room.new() -> Room { Room {} }
 
@@ -55,7 +55,7 @@ pub fn Room.start(edit self, client: ClientId, seed: Seed) -> List<Message> {
   if @is_racing() { fail Refusal.race_is_on }
   for at in 0..@members.size { @members[at].pod = Pod.all[at] }
   @race = Race(generate.new_sea(seed, PodCount(@members.size)))
-  @tell_all("{@member(client).name} starts a race on sea {seed}.\n") + @show_all()
+  @tell_all("{@member(client).name} starts a race on sea {seed}.\n") + @begin_turn()
 }
 
 // Marks where the named player's pod can go, or by default the client's own.
@@ -110,6 +110,16 @@ pub fn Room.end_turn(edit self, client: ClientId) -> List<Message> {
   @tell_all("{@member(client).name} ends the turn.\n") + @announce(events)
 }
 
+pub fn Room.is_overdue(self, now: MonotonicTime, turn_limit: Duration) -> Bool {
+  @is_racing() and @turn_began is some(began) and now - began >= turn_limit
+}
+
+pub fn Room.end_overdue_turn(edit self) -> List<Message> {
+  pod = @game().turn else panic("a finished race is overdue")
+  events = @game().end_turn(pod) catch _ { panic("a pod couldn't end its own turn") }
+  @tell_all("{@players()[pod]} is out of time.\n") + @announce(events)
+}
+
 fn Room.pod_of(self, client: ClientId) -> Pod {
   if not @is_racing() { fail Refusal.no_race }
   @member(client).pod else fail Refusal.only_watching
@@ -117,12 +127,14 @@ fn Room.pod_of(self, client: ClientId) -> Pod {
 
 fn Room.game(self) -> edit Race { @race else panic("the room has no race") }
 
-fn Room.announce(self, events: [Event]) -> List<Message> {
+fn Room.announce(edit self, events: [Event]) -> List<Message> {
   news = @tell_all(events.map(event => report.news(event, @players())).join(""))
-  if events.has(:turn_ended) { news + @show_all() } else { news }
+  if events.has(:turn_ended) { news + @begin_turn() } else { news }
 }
 
-fn Room.show_all(self) -> List<Message> {
+// Starts the turn's clock, and shows everyone the sea.
+fn Room.begin_turn(edit self) -> List<Message> {
+  @turn_began = Clock.monotonic()
   @members.map(member => @view(@game(), member, member.pod))
 }
 

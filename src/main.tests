@@ -215,3 +215,24 @@ test "a turn ends when its time is up, and the next player gets the whole time" 
     expect receive("bob").starts_with("bob is out of time.\n")
   })
 }
+
+test "a watcher who stops reading doesn't hold up the race, and is dropped" with scenarios {
+  with_server(() => {
+    start_race(["ann"])
+    gather("arctic", ["bob"])
+
+    // This news and the race's maps are more than bob's connection can hold unread.
+    for _ in 0..2 {
+      _ = send("cy", "join arctic cy\nleave\n".repeat(300))
+      _ = receive("ann")
+    }
+
+    for _ in 0..19 {
+      expect send("ann", "end\n").ends_with("Your turn: shove, swim or end.\n")
+    }
+
+    expect send("ann", "end\n").contains("The race is over. Nobody reached the bay.")
+    wait(60s)
+    expect receive("ann") == "bob leaves.\n"
+  })
+}

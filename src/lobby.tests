@@ -1,0 +1,44 @@
+test "an outbox that overflows ends with a goodbye" {
+  var lobby = Lobby { turn_limit: 60s }, tx = Tx.for_test()
+  client = lobby.connect()
+  for _ in 0..100 { lobby.tell(edit tx, client, "x".repeat(1024)) }
+  expect lobby.take_outbox(client)
+    == Outbox { text: "x".repeat(64 << 10) + "You fell too far behind. Goodbye.\n", is_last: true }
+}
+
+type Action = join(is_arctic: Bool) | leave | reconnect | start | look | shove(u8) | swim(u8) | end
+type Guest = Int where 0 <= it < 5
+
+fn command_for(action: Action, who: Guest) -> Text {
+  match action {
+    :join(is_arctic) => "join {if is_arctic { "arctic" } else { "baffin" }} p{who}"
+    :leave | :reconnect => "leave"
+    :start => "start 1"
+    :look => "look p0"
+    :shove(n) => "shove {Char('a' + n / 4 % 14)} {"nesw"[n % 4..n % 4 + 1]}"
+    :swim(n) => "swim {1 + n % 3} {Char('a' + n / 3 % 10)}{1 + n / 30 % 2}"
+    :end => "end"
+  }
+}
+
+test "no order of commands panics, or leaves anything behind" (steps: List<(Guest, Action)>) {
+  var lobby = Lobby { turn_limit: 0s }, tx = Tx.for_test()
+  var clients = List.filled_by(5, _ => lobby.connect())
+  opening: List<(Guest, Action)> = [(0, :join(true)), (1, :join(true)), (0, :start)]
+  for (who, action) in opening + steps {
+    if action is :reconnect {
+      lobby.disconnect(edit tx, clients[who])
+      clients[who] = lobby.connect()
+    } else {
+      request = command.parse(command_for(action, who))
+      lobby.run(edit tx, clients[who], request) catch _ {}
+    }
+  }
+
+  for room_name in lobby.overdue_rooms(Clock.monotonic()) {
+    lobby.end_overdue_turn(edit tx, room_name)
+  }
+
+  for client in clients { lobby.disconnect(edit tx, client) }
+  expect lobby.clients.is_empty() and lobby.rooms.is_empty()
+}

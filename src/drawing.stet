@@ -5,7 +5,7 @@ import ./pack { FloeId }
 import ./sea { Pod, Sea }
 
 pub const legend: Str =
-  "~~ water  () in reach  :: freezing  // new ice  ## land  @1 whale  A floe\n"
+  "~~ water  :: freezing  () (: in reach  // new ice  ## land  @1 whale  A floe\n"
 
 pub fn floe_name(id: FloeId) -> Char { Char(u8(Int('A') + id)) }
 
@@ -88,8 +88,14 @@ fn face(sea: Sea, cell: Cell, marked: Set<Cell>, viewer: Pod?) -> Text {
 
   if sea.ice.pack.chart.land.has(cell) { return "##" }
   if sea.ice.new_ice.has(cell) { return "//" }
-  if marked.has(cell) { return "()" }
-  if sea.ice.slush.has(cell) { "::" } else { "~~" }
+  water_face(marked.has(cell), sea.ice.slush.has(cell))
+}
+
+table water_face(is_marked: Bool, is_freezing: Bool) -> Str {
+  false | false => "~~"
+  false | true  => "::"
+  true  | false => "()"
+  true  | true  => "(:"
 }
 
 // The most central of a floe's cells that has no whale under it.

@@ -29,3 +29,9 @@ test "where whales share a cell, each player sees their own" {
   name = each("@1", "&2")
   expect draw(sea, Set(), whale(name).pod).contains("a  {name}")
 }
+
+test "a mark doesn't hide that a crack is about to freeze" {
+  var sea = sea_of([".A.B"], [])
+  _ = sea.freeze()
+  expect draw(sea, Set.of([cell("a3")]), none).contains("a  ::| A|(:| B|~~")
+}

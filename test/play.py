@@ -142,7 +142,8 @@ class Referee:
             if cell in self.whales.values():
                 assert self.whales[face] == cell, view
             elif cell in air:
-                assert face == ("()" if cell in marked else "::" if cell in self.slush else "~~"), view
+                expected = ("()", "(:") if cell in marked else ("~~", "::")
+                assert face == expected[cell in self.slush], view
             else:
                 assert (face == "//") == (cell in self.new_ice), view
 

@@ -25,6 +25,11 @@ pub fn all_cells() -> List<Cell> {
 }
 
 pub fn Cell.step(self, direction: Direction) -> Cell? {
+  claim every next: Cell {
+    (result == next)
+      == (next.column == @column + direction.columns and next.row == @row + direction.rows)
+  }
+
   claim if result is some(next) { @distance_to(next) == 1 }
 
   cell_at(@column + direction.columns, @row + direction.rows)

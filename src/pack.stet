@@ -10,6 +10,12 @@ pub data Floe { cells: List<Cell> }
 
 // Whether `other` is in this floe's way.
 pub fn Floe.pushes(self, other: Floe, direction: Direction) -> Bool {
+  claim result == any cell in @cells {
+    any next in other.cells {
+      next.column - cell.column == direction.columns and next.row - cell.row == direction.rows
+    }
+  }
+
   @cells.any(cell => cell.step(direction) is some(next) and other.cells.has(next))
 }
 
@@ -90,6 +96,26 @@ pub fn Pack.chain(self, nudged: FloeId, direction: Direction) -> List<FloeId> {
   chain
 }
 
+// Whether this is `before`, with the nudged floe's chain one step further on and all else the same.
+pub spec fn Pack.is_after_shove(
+  self,
+  before: Pack,
+  moved: [FloeId],
+  nudged: FloeId,
+  direction: Direction,
+) -> Bool {
+  before.is_chain(moved, nudged, direction)
+    and identical(@chart, before.chart)
+    and @floes.size == before.floes.size
+    and every id, floe in @floes {
+      if moved.has(id) {
+        floe.has_slid_from(before.floes[id], direction)
+      } else {
+        floe == before.floes[id]
+      }
+    }
+}
+
 // Returns the floes that moved, beginning with the nudged one.
 pub fn Pack.shove(edit self, nudged: FloeId, direction: Direction) -> List<FloeId> fails Refusal {
   claim succeeds
@@ -97,17 +123,7 @@ pub fn Pack.shove(edit self, nudged: FloeId, direction: Direction) -> List<FloeI
       and (old self).chain(nudged, direction)
         .all(id => not (old @floes)[id].is_blocked(old @chart, direction)))
   claim if fails { identical(self, old self) }
-  claim identical(@chart, old @chart) and @floes.size == (old @floes).size
-  claim if succeeds { (old self).is_chain(result, nudged, direction) }
-  claim if succeeds {
-    every id, floe in @floes {
-      if result.has(id) {
-        floe.has_slid_from((old @floes)[id], direction)
-      } else {
-        floe == (old @floes)[id]
-      }
-    }
-  }
+  claim if succeeds { @is_after_shove(old self, result, nudged, direction) }
 
   if nudged >= @floes.size { fail Refusal.no_such_floe }
   chain = @chain(nudged, direction)

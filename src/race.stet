@@ -63,6 +63,11 @@ pub fn Race.ways_to_shove(self, floe: FloeId) -> List<Direction> {
 
 pub fn Race.shove(edit self, pod: Pod, nudged: FloeId, direction: Direction) -> Event
     fails Refusal {
+  claim if succeeds {
+    result is :shoved(_, _, moved)
+      and @sea.ice.pack.is_after_shove(old @sea.ice.pack, moved, nudged, direction)
+  }
+
   claim if succeeds { old @turn == pod and old @may_shove and not @may_shove }
   claim if fails { identical(self, old self) }
   claim identical(@sea.whales, old @sea.whales) and identical(@arrivals, old @arrivals)
@@ -109,6 +114,7 @@ pub fn Race.swim(edit self, whale: Whale, to: Cell) -> List<Event> fails Refusal
 // A whale can't wait under the ice, so any that's still there comes up by itself.
 pub fn Race.end_turn(edit self, pod: Pod) -> List<Event> fails Refusal {
   claim succeeds == (old @turn == pod)
+  claim identical(@sea.ice.pack, old @sea.ice.pack)
   claim if fails { identical(self, old self) }
   claim every other: Whale {
     other.pod == pod or @sea.whales.get(other) == (old @sea.whales).get(other)
@@ -135,6 +141,7 @@ fn Race.nearest_air(self, whale: Whale) -> Cell {
 
 // Takes a pod out of the race, whose score then doesn't count.
 pub fn Race.withdraw(edit self, pod: Pod) -> List<Event> {
+  claim identical(@sea.ice.pack, old @sea.ice.pack)
   claim every other: Whale {
     other.pod == pod or @sea.whales.get(other) == (old @sea.whales).get(other)
   }

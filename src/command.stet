@@ -30,13 +30,13 @@ pub type Command =
   | end
 
 pub const help_text: Str = """
-  Lead your three narwhals east to the far bay. The sooner each arrives, the more it scores.
+  Lead your three narwhals east to the bay. The sooner they arrive, the better.
   On your turn, shove one floe by one cell, and then swim each whale once.
-  - A floe pushes those in its way. If land or the edge blocks any of them, nothing moves.
+  - A floe pushes those in its way. If land or the edge blocks one, none moves.
   - A whale swims up to 4 cells, under ice but around land, to free open water.
-  - A whale that a floe has covered can swim only 2, and has to come up on its next turn.
+  - A whale that a floe covers can swim only 2, and must come up on its turn.
   - You can't leave any whale without open water in reach.
-  - A crack one cell wide freezes after two nights unused. A floe crushes the new ice.
+  - A crack one cell wide freezes after two nights unused. Floes crush new ice.
   Commands:
     join ROOM NAME   enter a room, which is made if it's new
     start [SEA]      race everyone in the room, on a random sea or a numbered one

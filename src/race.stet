@@ -114,6 +114,7 @@ pub fn Race.swim(edit self, whale: Whale, to: Cell) -> List<Event> fails Refusal
 // A whale can't wait under the ice, so any that's still there comes up by itself.
 pub fn Race.end_turn(edit self, pod: Pod) -> List<Event> fails Refusal {
   claim succeeds == (old @turn == pod)
+  claim every whale, day in old @arrivals { @arrivals.get(whale) == day }
   claim identical(@sea.ice.pack, old @sea.ice.pack)
   claim if fails { identical(self, old self) }
   claim every other: Whale {
@@ -141,7 +142,11 @@ fn Race.nearest_air(self, whale: Whale) -> Cell {
 
 // Takes a pod out of the race, whose score then doesn't count.
 pub fn Race.withdraw(edit self, pod: Pod) -> List<Event> {
-  claim identical(@sea.ice.pack, old @sea.ice.pack)
+  claim identical(@sea.ice.pack, old @sea.ice.pack) and identical(@arrivals, old @arrivals)
+
+  // A rival's leaving doesn't give the pod that's moving a second go.
+  claim old @turn == pod
+    or (@turn == old @turn and @may_shove == old @may_shove and identical(@swum, old @swum))
   claim every other: Whale {
     other.pod == pod or @sea.whales.get(other) == (old @sea.whales).get(other)
   }

@@ -15,3 +15,13 @@
 6. A whale scores once, when it arrives in the far bay.
 
 ## Other rules
+- Names, rooms and commands ignore case. A name or a room is 1 to 16 letters or digits, and a name is unique only in its room.
+- Anyone who knows a room's name may join it, and any member may start a race. Turns go in the order of joining.
+- Somebody who joins during a race watches it, takes one of the room's four places, and plays in the next.
+- A player who leaves or loses their connection forfeits: their whales and score are gone, and they can't rejoin that race. The others play on, even alone.
+- A finished race can be looked at until the next starts or one of its players leaves.
+- A whale that comes up by itself takes the place that's fewest rows and columns away, then the westernmost, then the northernmost. If that's in the bay, it scores.
+- Where whales share a cell, the map draws one of them, from the marked pod if it can. The lines below the map place them all.
+- A mistyped line, or one over 256 bytes, is refused and the connection stays open.
+- The server takes 1,000 connections. It drops one that's silent for an hour, that reads nothing for a minute while output waits, or that falls 64 KB behind.
+- Nothing is saved, so stopping the server ends every race.

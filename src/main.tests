@@ -122,6 +122,28 @@ test "a latecomer watches, and a player who drops out passes the turn on" with s
   })
 }
 
+test "a finished race outlasts a watcher, but not one of its players" with scenarios {
+  with_server(() => {
+    start_race(["ann", "bob"])
+    for _ in 0..20 {
+      for name in ["ann", "bob"] { _ = send(name, "end\n") }
+    }
+
+    gather("arctic", ["cy", "di"])
+    close("di")
+    _ = receive("cy")
+    expect send("cy", "look\n").contains("The race is over.")
+
+    close("bob")
+    for name in ["ann", "cy"] {
+      expect receive(name).ends_with("bob leaves.\n")
+      expect send(name, "look\n") == "No: no race is on. Type start.\n"
+    }
+
+    expect send("cy", "start 1\n").ends_with("Waiting for ann.\n")
+  })
+}
+
 test "a turn is played, and everyone hears of it" with scenarios {
   with_server(() => {
     start_race(["ann", "bob"])

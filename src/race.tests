@@ -46,6 +46,49 @@ test "a whale that's left under the ice comes up at the nearest place, and west 
     == [:ran_out_of_breath(whale("&1")), :swam(whale("&1"), cell("a3"), cell("a2"))]
 }
 
+test "every covered whale of the pod comes up, and a rival's waits for its own turn" {
+  var race = race_of(
+    [
+      "...A",
+      "...A",
+      "...A",
+      "...A",
+    ],
+    [("@1", "a3"), ("@2", "b3"), ("@3", "c3"), ("&1", "d3")],
+  )
+  _ = race.shove(:first, 0, :west)
+  _ = race.end_turn(:first)
+  expect race.sea.whales.values() == ["a2", "b2", "c2", "d3"].map(cell)
+  _ = race.end_turn(:second)
+  expect race.sea.whales[whale("&1")] == cell("d2")
+}
+
+test "a whale comes up at the nearest place, then the westernmost, then the northernmost" {
+  (picture, expected) = each(
+    (["....", "#.AA", "#..."], "a2"),
+    (["##..", "#.AA", "#..."], "c2"),
+    (["..A.", "#.A.", "##.."], "b3"),
+    (["....", "..A.", "...."], "b1"),
+  )
+  var race = race_of(picture, [("@1", "b2")])
+  _ = race.shove(:first, 0, :west)
+  _ = race.end_turn(:first)
+  expect race.sea.whales[whale("@1")] == cell(expected)
+}
+
+test "a whale that comes up by itself in the bay scores for the day that's ending" {
+  var race = race_of(["....................#.A", "....................###"], [("@1", "a22")])
+  _ = race.end_turn(:first)
+  _ = race.shove(:first, 0, :west)
+  expect race.end_turn(:first) == [
+    :ran_out_of_breath(whale("@1")),
+    :swam(whale("@1"), cell("a22"), cell("a23")),
+    :arrived(whale("@1"), 19),
+    :turn_ended,
+  ]
+  expect race.is_over() and race.score(:first) == 19
+}
+
 test "an earlier arrival scores more, and the race ends with the day that a pod gets home" {
   var race = race_of([], [("@1", "a20"), ("@2", "b20"), ("&1", "c20"), ("&2", "d1")])
   expect race.swim(whale("@1"), cell("a23")).has(:arrived(whale("@1"), 20))
@@ -79,4 +122,17 @@ test "the race goes on without a pod that withdraws, until none is left" {
   expect race.turn == :third and race.day == 2
   _ = race.withdraw(:third)
   expect race.is_over()
+}
+
+test "a pod that scores and then withdraws doesn't deny the others their win" {
+  var race = race_of([], [("@1", "a20"), ("@2", "b1"), ("&1", "c20")])
+  _ = race.swim(whale("@1"), cell("a23"))
+  _ = race.end_turn(:first)
+  _ = race.end_turn(:second)
+  _ = race.withdraw(:first)
+  expect race.leaders().is_empty()
+
+  _ = race.swim(whale("&1"), cell("c23"))
+  _ = race.end_turn(:second)
+  expect race.is_over() and race.leaders() == [:second]
 }

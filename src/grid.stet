@@ -21,13 +21,27 @@ pub fn cell_at(column: Int, row: Int) -> Cell? {
 }
 
 pub fn all_cells() -> List<Cell> {
-  List.filled_by(width * height, at => Cell { column: at / height, row: at % height })
+  claim every cell: Cell { result.has(cell) }
+
+  cells = List.filled_by(width * height, at => Cell { column: at / height, row: at % height })
+  prove every cell: Cell { cells[cell.column * height + cell.row] == cell }
+  cells
 }
 
 pub fn Cell.step(self, direction: Direction) -> Cell? {
   claim every next: Cell {
     (result == next)
       == (next.column == @column + direction.columns and next.row == @row + direction.rows)
+  }
+
+  // North is toward row a, and east is toward the bay.
+  claim if result is some(next) {
+    match direction {
+      :north => next.column == @column and next.row == @row - 1
+      :east => next.column == @column + 1 and next.row == @row
+      :south => next.column == @column and next.row == @row + 1
+      :west => next.column == @column - 1 and next.row == @row
+    }
   }
 
   claim if result is some(next) { @distance_to(next) == 1 }
@@ -43,10 +57,18 @@ pub fn Cell.neighbors(self) -> List<Cell> {
 
 // The number of steps between two cells if nothing is in the way.
 pub fn Cell.distance_to(self, other: Cell) -> Int {
+  claim result
+    == max(@column - other.column, other.column - @column) + max(@row - other.row, other.row - @row)
+
   (@column - other.column).abs() + (@row - other.row).abs()
 }
 
-pub fn Cell.is_in_bay(self) -> Bool { @column >= width - bay_width }
+pub fn Cell.is_in_bay(self) -> Bool {
+  // The bay is the last two columns, which players call 23 and 24.
+  claim result == (@column + 1 == 23 or @column + 1 == 24)
+
+  @column >= width - bay_width
+}
 
 pub fn Cell.name(self) -> Text { "{row_letter(@row)}{@column + 1}" }
 

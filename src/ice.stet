@@ -14,7 +14,14 @@ pub type Ice {
 pub fn Ice.new(take floes: Pack) -> Ice { Ice { pack: floes } }
 
 // Whether a whale can breathe here.
-pub fn Ice.is_open(self, cell: Cell) -> Bool { @pack.is_clear(cell) and not @new_ice.has(cell) }
+pub fn Ice.is_open(self, cell: Cell) -> Bool {
+  claim result
+    == not (@pack.chart.land.has(cell)
+      or @new_ice.has(cell)
+      or any floe in @pack.floes { floe.cells.has(cell) })
+
+  @pack.is_clear(cell) and not @new_ice.has(cell)
+}
 
 // Returns the floes that moved, beginning with the nudged one.
 pub fn Ice.shove(edit self, nudged: FloeId, direction: Direction) -> List<FloeId> fails Refusal {

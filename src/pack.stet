@@ -21,6 +21,13 @@ pub fn Floe.pushes(self, other: Floe, direction: Direction) -> Bool {
 
 // The edge of the sea counts as land.
 pub fn Floe.is_blocked(self, chart: Chart, direction: Direction) -> Bool {
+  claim result == any cell in @cells {
+    not (0 <= cell.column + direction.columns < 24 and 0 <= cell.row + direction.rows < 10)
+      or any shore in chart.land {
+        shore.column - cell.column == direction.columns and shore.row - cell.row == direction.rows
+      }
+  }
+
   not @cells.all(cell => cell.step(direction) is some(next) and not chart.land.has(next))
 }
 
@@ -55,6 +62,11 @@ pub fn Pack.floe_at(self, cell: Cell) -> FloeId? { @floes.find_where(floe => flo
 
 // Whether a cell has neither land nor a floe.
 pub fn Pack.is_clear(self, cell: Cell) -> Bool {
+  claim result
+    == ((every shore in @chart.land { shore != cell }) and every floe in @floes {
+      every covered in floe.cells { covered != cell }
+    })
+
   not @chart.land.has(cell) and not @floes.any(floe => floe.cells.has(cell))
 }
 

@@ -55,6 +55,9 @@ pub fn Sea.whales_of(self, pod: Pod) -> List<Whale> {
 pub fn Sea.is_under_ice(self, whale: Whale) -> Bool { not @ice.is_open(@whales[whale]) }
 
 pub fn Sea.breath(self, whale: Whale) -> Size {
+  // These are README's numbers, since the other claims take theirs from the constants.
+  claim result == if @ice.is_open(@whales[whale]) { 4 } else { 2 }
+
   if @is_under_ice(whale) { held_breath } else { full_breath }
 }
 

@@ -144,7 +144,17 @@ pub fn Sea.swim(edit self, whale: Whale, to: Cell) fails Refusal {
 }
 
 // A crack is in use if a whale is in it, or if a whale under the ice could come up in it.
+pub spec fn Sea.is_in_use(self, cell: Cell) -> Bool {
+  any _, from in @whales { is_used_from(@ice, from, cell) }
+}
+
+spec fn is_used_from(surface: Ice, from: Cell, cell: Cell) -> Bool {
+  from == cell
+    or (not surface.is_open(from) and surface.pack.chart.has_route(from, cell, held_breath))
+}
+
 fn Sea.cells_in_use(self) -> Set<Cell> {
+  claim every cell: Cell { result.has(cell) == @is_in_use(cell) }
   claim every _, from in @whales {
     result.has(from)
       and (@ice.is_open(from) or every air: Cell {
@@ -154,6 +164,11 @@ fn Sea.cells_in_use(self) -> Set<Cell> {
 
   var in_use = Set<Cell>()
   for whale, cell in @whales {
+    invariant every used: Cell {
+      in_use.has(used)
+        == any other, from in @whales { not _rest.has(other) and is_used_from(@ice, from, used) }
+    }
+
     in_use.add(cell)
     if @is_under_ice(whale) { in_use.add_all(@reach(whale)) }
   }
@@ -161,9 +176,17 @@ fn Sea.cells_in_use(self) -> Set<Cell> {
   in_use
 }
 
+// Whether this ice is what one night makes of `before`'s.
+pub spec fn Sea.is_after_night(self, before: Sea) -> Bool {
+  every cell: Cell {
+    @ice.is_after_night(before.ice, cell, before.is_in_use(cell))
+  }
+}
+
 // Passes one night, and returns the number of cells that froze.
 pub fn Sea.freeze(edit self) -> Size {
   claim identical(@whales, old @whales) and identical(@ice.pack, old @ice.pack)
+  claim @is_after_night(old self)
 
   // The frost never closes over a whale.
   claim every _, cell in @whales { @ice.is_open(cell) == (old @ice).is_open(cell) }

@@ -91,6 +91,24 @@ pub spec fn Pack.is_chain(self, chain: [FloeId], nudged: FloeId, direction: Dire
     })
 }
 
+// Two chains of the same shove have the same floes, though maybe in another order.
+pub proof fn Pack.chain_is_unique(
+  self,
+  one: [FloeId],
+  other: [FloeId],
+  nudged: FloeId,
+  direction: Direction,
+) {
+  require @is_chain(one, nudged, direction), @is_chain(other, nudged, direction)
+
+  about @is_chain(one, nudged, direction), @is_chain(other, nudged, direction)
+  claim every id in one { other.has(id) }
+
+  prove every done in 0..=one.size {
+    every at in 0..done { other.has(one[at]) }
+  }
+}
+
 pub fn Pack.chain(self, nudged: FloeId, direction: Direction) -> List<FloeId> {
   require nudged < @floes.size
   claim @is_chain(result, nudged, direction)
@@ -106,6 +124,23 @@ pub fn Pack.chain(self, nudged: FloeId, direction: Direction) -> List<FloeId> {
   }
 
   chain
+}
+
+pub spec fn Pack.is_any_blocked(self, moved: [FloeId], direction: Direction) -> Bool {
+  any id, floe in @floes { moved.has(id) and floe.is_blocked(@chart, direction) }
+}
+
+// Whether a floe would cover a cell, once those in `moved` had gone one step.
+pub spec fn Pack.would_cover(self, moved: [FloeId], direction: Direction, cell: Cell) -> Bool {
+  any id, floe in @floes {
+    any part in floe.cells {
+      if moved.has(id) {
+        part.column + direction.columns == cell.column and part.row + direction.rows == cell.row
+      } else {
+        part == cell
+      }
+    }
+  }
 }
 
 // Whether this is `before`, with the nudged floe's chain one step further on and all else the same.
@@ -130,10 +165,13 @@ pub spec fn Pack.is_after_shove(
 
 // Returns the floes that moved, beginning with the nudged one.
 pub fn Pack.shove(edit self, nudged: FloeId, direction: Direction) -> List<FloeId> fails Refusal {
-  claim succeeds
-    == (nudged < (old @floes).size
-      and (old self).chain(nudged, direction)
-        .all(id => not (old @floes)[id].is_blocked(old @chart, direction)))
+  claim if succeeds { not (old self).is_any_blocked(result, direction) }
+  claim if fails {
+    every moved: List<FloeId> {
+      if @is_chain(moved, nudged, direction) { @is_any_blocked(moved, direction) }
+    }
+  }
+
   claim if fails { identical(self, old self) }
   claim if succeeds { @is_after_shove(old self, result, nudged, direction) }
 

@@ -54,6 +54,8 @@ pub fn Race.swimmers(self, pod: Pod) -> List<Whale> {
 
 // The ways in which a floe could be shoved now.
 pub fn Race.ways_to_shove(self, floe: FloeId) -> List<Direction> {
+  claim every direction: Direction { result.has(direction) == @sea.may_shove(floe, direction) }
+
   Direction.all.filter(direction => {
     var imagined = copy @sea
     _ = imagined.shove(floe, direction) catch _ { return false }
@@ -63,6 +65,8 @@ pub fn Race.ways_to_shove(self, floe: FloeId) -> List<Direction> {
 
 pub fn Race.shove(edit self, pod: Pod, nudged: FloeId, direction: Direction) -> Event
     fails Refusal {
+  claim succeeds
+    == (old @turn == pod and old @may_shove and (old @sea).may_shove(nudged, direction))
   claim if succeeds {
     result is :shoved(_, _, moved)
       and @sea.ice.pack.is_after_shove(old @sea.ice.pack, moved, nudged, direction)

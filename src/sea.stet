@@ -66,8 +66,53 @@ fn shoved(take surface: Ice, nudged: FloeId, direction: Direction) -> (Ice, List
   (surface, moved)
 }
 
+// Whether the rules let a floe be shoved: land blocks none of its chain, and every whale keeps air.
+pub spec fn Sea.may_shove(self, nudged: FloeId, direction: Direction) -> Bool {
+  any moved: List<FloeId> {
+    @ice.pack.is_chain(moved, nudged, direction) and @may_move(moved, direction)
+  }
+}
+
+spec fn Sea.may_move(self, moved: [FloeId], direction: Direction) -> Bool {
+  not @ice.pack.is_any_blocked(moved, direction)
+    and every _, from in @whales { would_have_air(@ice, moved, direction, from) }
+}
+
+spec fn would_have_air(surface: Ice, moved: [FloeId], direction: Direction, from: Cell) -> Bool {
+  any air: Cell {
+    surface.pack.chart.has_route(from, air, held_breath)
+      and not surface.pack.chart.land.has(air)
+      and not surface.new_ice.has(air)
+      and not surface.pack.would_cover(moved, direction, air)
+  }
+}
+
+// `would_have_air` foresees what `has_air` says after the shove.
+proof fn air_is_foreseen(
+  before: Ice,
+  after: Ice,
+  moved: [FloeId],
+  nudged: FloeId,
+  direction: Direction,
+) {
+  require after.pack.is_after_shove(before.pack, moved, nudged, direction)
+  require every cell: Cell {
+    after.new_ice.has(cell) == (before.new_ice.has(cell) and after.pack.is_clear(cell))
+  }
+
+  claim every from: Cell {
+    would_have_air(before, moved, direction, from) == has_air(after, from)
+  }
+
+  prove every cell: Cell {
+    before.pack.would_cover(moved, direction, cell)
+      == any floe in after.pack.floes { floe.cells.has(cell) }
+  }
+}
+
 // Returns the floes that moved, beginning with the nudged one.
 pub fn Sea.shove(edit self, nudged: FloeId, direction: Direction) -> List<FloeId> fails Refusal {
+  claim succeeds == (old self).may_shove(nudged, direction)
   claim if fails { identical(self, old self) }
   claim identical(@whales, old @whales)
 
@@ -80,6 +125,17 @@ pub fn Sea.shove(edit self, nudged: FloeId, direction: Direction) -> List<FloeId
   }
 
   (after, moved) = shoved(@ice, nudged, direction)
+  prove every chain: List<FloeId> {
+    if @ice.pack.is_chain(chain, nudged, direction) {
+      every from: Cell {
+        would_have_air(@ice, chain, direction, from) == has_air(after, from)
+      }
+    }
+  } by {
+    @ice.pack.chain_is_unique(chain, moved, nudged, direction)
+    air_is_foreseen(@ice, after, chain, nudged, direction)
+  }
+
   if not @whales.all((_, cell) => can_reach_air(after, cell)) { fail Refusal.strands_a_whale }
   @ice = after
   moved

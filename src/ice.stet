@@ -26,13 +26,17 @@ pub fn Ice.is_open(self, cell: Cell) -> Bool {
   @pack.is_clear(cell) and not @new_ice.has(cell)
 }
 
+// Whether the frost is `before`'s, less what the floes now cover.
+pub spec fn Ice.is_crushed_from(self, before: Ice) -> Bool {
+  every cell: Cell {
+    @slush.has(cell) == (before.slush.has(cell) and @pack.is_clear(cell))
+      and @new_ice.has(cell) == (before.new_ice.has(cell) and @pack.is_clear(cell))
+  }
+}
+
 // Returns the floes that moved, beginning with the nudged one.
 pub fn Ice.shove(edit self, nudged: FloeId, direction: Direction) -> List<FloeId> fails Refusal {
-  // A shove crushes the frost that a floe now covers, and no other.
-  claim every cell: Cell {
-    @slush.has(cell) == ((old @slush).has(cell) and @pack.is_clear(cell))
-      and @new_ice.has(cell) == ((old @new_ice).has(cell) and @pack.is_clear(cell))
-  }
+  claim @is_crushed_from(old self)
 
   moved = @pack.shove(nudged, direction)
   @slush.retain(cell => @pack.is_clear(cell))

@@ -28,12 +28,60 @@ pub type Race {
   // A whale that has scored is no longer at sea, so it can't score again.
   claim every whale, _ in @arrivals { not @sea.whales.has(whale) }
 
+  // The pods that are racing are listed once each, in the order of their turns.
+  claim every at, pod in @pods {
+    every earlier in 0..at { Int(@pods[earlier]) < Int(pod) }
+  }
+  claim every whale, _ in @sea.whales { @pods.has(whale.pod) }
+
+  // The race never waits for a pod that has left.
+  claim if @turn is some(pod) { @pods.has(pod) }
+
 pub fn Race.new(take start: Sea) -> Race {
+  claim every pod: Pod {
+    result.pods.has(pod) == any whale, _ in start.whales { whale.pod == pod }
+  }
+
+  claim result.day == 1 and result.turn == result.pods.first() and result.is_turn_fresh()
+  claim identical(result.sea, start) and result.arrivals.is_empty()
+
   pods = Pod.all.filter(pod => not start.whales_of(pod).is_empty())
   Race { sea: start, turn: pods.first(), pods }
 }
 
 pub fn Race.is_over(self) -> Bool { @turn is none }
+
+spec fn Race.is_turn_fresh(self) -> Bool { @may_shove and @swum.is_empty() }
+
+// Whether the turn is the one that follows `pod`'s on `day`. That's the next pod's if there is one,
+// or else the first pod's on the next day, unless the race is over.
+spec fn Race.is_turn_after(self, pod: Pod, day: Day) -> Bool {
+  if any later in @pods { Int(later) > Int(pod) } {
+    @day == day
+      and @turn is some(next)
+      and Int(next) > Int(pod)
+      and every other in @pods { not (Int(pod) < Int(other) < Int(next)) }
+  } else if day == 20 or @pods.is_empty() or @has_pod_at_home() {
+    @day == day and @turn is none
+  } else {
+    @day == day + 1 and @turn is some(next) and every other in @pods { Int(next) <= Int(other) }
+  }
+}
+
+spec fn Race.has_pod_at_home(self) -> Bool {
+  any pod in @pods {
+    every whale, _ in @sea.whales { whale.pod != pod }
+  }
+}
+
+// Whether the ice has had one night's frost if a new day has begun, and otherwise none.
+spec fn Race.has_frost_since(self, before: Race) -> Bool {
+  if @day == before.day {
+    identical(@sea.ice, before.sea.ice)
+  } else {
+    @sea.is_after_night(before.sea.ice)
+  }
+}
 
 // What a whale scores for arriving on a day.
 pub fn points_on(day: Day) -> Int { last_day + 1 - day }
@@ -70,12 +118,14 @@ pub fn Race.shove(edit self, pod: Pod, nudged: FloeId, direction: Direction) -> 
   claim if succeeds {
     result is :shoved(_, _, moved)
       and @sea.ice.pack.is_after_shove(old @sea.ice.pack, moved, nudged, direction)
+      and @sea.ice.is_crushed_from(old @sea.ice)
   }
 
   claim if succeeds { old @turn == pod and old @may_shove and not @may_shove }
   claim if fails { identical(self, old self) }
   claim identical(@sea.whales, old @sea.whales) and identical(@arrivals, old @arrivals)
   claim identical(@swum, old @swum) and @turn == old @turn
+  claim @day == old @day and @pods == old @pods
 
   if @turn != pod { fail Refusal.not_your_turn }
   if not @may_shove { fail Refusal.too_late_to_shove }
@@ -90,6 +140,7 @@ pub fn Race.swim(edit self, whale: Whale, to: Cell) -> List<Event> fails Refusal
   claim if succeeds { @swum.has(whale) and not @may_shove }
   claim if fails { identical(self, old self) }
   claim identical(@sea.ice, old @sea.ice) and @turn == old @turn
+  claim @day == old @day and @pods == old @pods
 
   // A whale scores exactly when it arrives in the bay.
   claim if succeeds {
@@ -118,6 +169,8 @@ pub fn Race.swim(edit self, whale: Whale, to: Cell) -> List<Event> fails Refusal
 // A whale can't wait under the ice, so any that's still there comes up by itself.
 pub fn Race.end_turn(edit self, pod: Pod) -> List<Event> fails Refusal {
   claim succeeds == (old @turn == pod)
+  claim if succeeds { @is_turn_after(pod, old @day) and @is_turn_fresh() }
+  claim @has_frost_since(old self) and @pods == old @pods
   claim every whale, day in old @arrivals { @arrivals.get(whale) == day }
   claim identical(@sea.ice.pack, old @sea.ice.pack)
   claim if fails { identical(self, old self) }
@@ -147,6 +200,17 @@ fn Race.nearest_air(self, whale: Whale) -> Cell {
 // Takes a pod out of the race, whose score then doesn't count.
 pub fn Race.withdraw(edit self, pod: Pod) -> List<Event> {
   claim identical(@sea.ice.pack, old @sea.ice.pack) and identical(@arrivals, old @arrivals)
+  claim every other: Pod {
+    @pods.has(other) == (other != pod and (old @pods).has(other))
+  }
+
+  claim if old @turn == pod {
+    @is_turn_after(pod, old @day) and @is_turn_fresh()
+  } else {
+    @day == old @day
+  }
+
+  claim @has_frost_since(old self)
 
   // A rival's leaving doesn't give the pod that's moving a second go.
   claim old @turn == pod
@@ -157,12 +221,17 @@ pub fn Race.withdraw(edit self, pod: Pod) -> List<Event> {
 
   @sea.remove_pod(pod)
   @pods.retain(other => other != pod)
-  if @turn == pod { @pass_turn(pod) } else { [] }
+  if @turn != pod { return [] }
+
+  @turn = none  // A pod that has left can't have the turn, even while it's being passed on.
+  @pass_turn(pod)
 }
 
 // The race ends only with a day, so that every pod has as many turns.
 fn Race.pass_turn(edit self, pod: Pod) -> List<Event> {
   claim identical(@sea.whales, old @sea.whales) and identical(@arrivals, old @arrivals)
+  claim @is_turn_after(pod, old @day) and @is_turn_fresh() and @pods == old @pods
+  claim @has_frost_since(old self)
 
   @may_shove = true
   @swum = Set()
@@ -176,5 +245,7 @@ fn Race.pass_turn(edit self, pod: Pod) -> List<Event> {
 }
 
 fn Race.is_final_day(self) -> Bool {
+  claim result == (@day == 20 or @pods.is_empty() or @has_pod_at_home())
+
   @day == last_day or @pods.is_empty() or @pods.any(pod => @sea.whales_of(pod).is_empty())
 }

@@ -49,6 +49,10 @@ pub fn Sea.add_whale(edit self, whale: Whale, cell: Cell) {
 pub fn Sea.remove_pod(edit self, pod: Pod) { @whales.retain((whale, _) => whale.pod != pod) }
 
 pub fn Sea.whales_of(self, pod: Pod) -> List<Whale> {
+  claim every whale: Whale {
+    result.has(whale) == (whale.pod == pod and @whales.has(whale))
+  }
+
   @whales.keys().filter(whale => whale.pod == pod)
 }
 
@@ -96,10 +100,7 @@ proof fn air_is_foreseen(
   direction: Direction,
 ) {
   require after.pack.is_after_shove(before.pack, moved, nudged, direction)
-  require every cell: Cell {
-    after.new_ice.has(cell) == (before.new_ice.has(cell) and after.pack.is_clear(cell))
-  }
-
+  require after.is_crushed_from(before)
   claim every from: Cell {
     would_have_air(before, moved, direction, from) == has_air(after, from)
   }
@@ -200,8 +201,8 @@ pub fn Sea.swim(edit self, whale: Whale, to: Cell) fails Refusal {
 }
 
 // A crack is in use if a whale is in it, or if a whale under the ice could come up in it.
-pub spec fn Sea.is_in_use(self, cell: Cell) -> Bool {
-  any _, from in @whales { is_used_from(@ice, from, cell) }
+spec fn Sea.is_using(self, surface: Ice, cell: Cell) -> Bool {
+  any _, from in @whales { is_used_from(surface, from, cell) }
 }
 
 spec fn is_used_from(surface: Ice, from: Cell, cell: Cell) -> Bool {
@@ -210,7 +211,7 @@ spec fn is_used_from(surface: Ice, from: Cell, cell: Cell) -> Bool {
 }
 
 fn Sea.cells_in_use(self) -> Set<Cell> {
-  claim every cell: Cell { result.has(cell) == @is_in_use(cell) }
+  claim every cell: Cell { result.has(cell) == @is_using(@ice, cell) }
   claim every _, from in @whales {
     result.has(from)
       and (@ice.is_open(from) or every air: Cell {
@@ -232,17 +233,15 @@ fn Sea.cells_in_use(self) -> Set<Cell> {
   in_use
 }
 
-// Whether this ice is what one night makes of `before`'s.
-pub spec fn Sea.is_after_night(self, before: Sea) -> Bool {
-  every cell: Cell {
-    @ice.is_after_night(before.ice, cell, before.is_in_use(cell))
-  }
+// Whether the ice is what one night makes of `before`, with the whales where they are now.
+pub spec fn Sea.is_after_night(self, before: Ice) -> Bool {
+  every cell: Cell { @ice.is_after_night(before, cell, @is_using(before, cell)) }
 }
 
 // Passes one night, and returns the number of cells that froze.
 pub fn Sea.freeze(edit self) -> Size {
   claim identical(@whales, old @whales) and identical(@ice.pack, old @ice.pack)
-  claim @is_after_night(old self)
+  claim @is_after_night(old @ice)
 
   // The frost never closes over a whale.
   claim every _, cell in @whales { @ice.is_open(cell) == (old @ice).is_open(cell) }

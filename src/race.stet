@@ -1,5 +1,6 @@
 // Turns, days and scores. Each pod has one turn a day, and the frost comes at night.
 import ./grid { Cell, Direction }
+import ./ice { Ice }
 import ./pack { FloeId }
 import ./refusal { Refusal }
 import ./sea { Pod, Sea, Whale }
@@ -36,6 +37,12 @@ pub type Race {
 
   // The race never waits for a pod that has left.
   claim if @turn is some(pod) { @pods.has(pod) }
+
+  // No shove follows a swim, so a whale that has had its swim is never left under the ice.
+  claim if @may_shove { @swum.is_empty() }
+  claim every whale, cell in @sea.whales {
+    if @swum.has(whale) { @sea.ice.is_open(cell) }
+  }
 
 pub fn Race.new(take start: Sea) -> Race {
   claim every pod: Pod {
@@ -97,6 +104,10 @@ pub fn Race.leaders(self) -> List<Pod> {
 
 // The pod's whales that haven't had their swim in this turn.
 pub fn Race.swimmers(self, pod: Pod) -> List<Whale> {
+  claim every whale: Whale {
+    result.has(whale) == (whale.pod == pod and @sea.whales.has(whale) and not @swum.has(whale))
+  }
+
   @sea.whales_of(pod).filter(whale => not @swum.has(whale))
 }
 
@@ -134,6 +145,20 @@ pub fn Race.shove(edit self, pod: Pod, nudged: FloeId, direction: Direction) -> 
   :shoved(pod, direction, moved)
 }
 
+// Whether a whale is at `to`, or if that's in the bay, has left the sea and scored on `day`.
+spec fn Race.has_surfaced(self, whale: Whale, to: Cell, day: Day) -> Bool {
+  if to.is_in_bay() {
+    not @sea.whales.has(whale) and @arrivals.get(whale) == day
+  } else {
+    @sea.whales.get(whale) == to and not @arrivals.has(whale)
+  }
+}
+
+spec fn Race.is_unmoved(self, before: Race, whale: Whale) -> Bool {
+  @sea.whales.get(whale) == before.sea.whales.get(whale)
+    and @arrivals.get(whale) == before.arrivals.get(whale)
+}
+
 pub fn Race.swim(edit self, whale: Whale, to: Cell) -> List<Event> fails Refusal {
   claim succeeds
     == (old @turn == whale.pod and not (old @swum).has(whale) and (old @sea).may_swim(whale, to))
@@ -142,16 +167,9 @@ pub fn Race.swim(edit self, whale: Whale, to: Cell) -> List<Event> fails Refusal
   claim identical(@sea.ice, old @sea.ice) and @turn == old @turn
   claim @day == old @day and @pods == old @pods
 
-  // A whale scores exactly when it arrives in the bay.
-  claim if succeeds {
-    @arrivals.get(whale) == if to.is_in_bay() { some(@day) } else { none }
-  }
-
+  claim if succeeds { @has_surfaced(whale, to, @day) }
   claim every other: Whale {
-    other == whale
-      or (@sea.whales.get(other) == (old @sea.whales).get(other)
-        and @arrivals.get(other) == (old @arrivals).get(other)
-        and @swum.has(other) == (old @swum).has(other))
+    other == whale or (@is_unmoved(old self, other) and @swum.has(other) == (old @swum).has(other))
   }
 
   if @turn != whale.pod { fail Refusal.not_your_turn }
@@ -166,6 +184,17 @@ pub fn Race.swim(edit self, whale: Whale, to: Cell) -> List<Event> fails Refusal
   [:swam(whale, from, to), :arrived(whale, points_on(@day))]
 }
 
+// Whether a whale that was under the ice has come up at the nearest air, and any other has stayed.
+spec fn Race.has_come_up(self, before: Race, whale: Whale) -> Bool {
+  if before.sea.whales.get(whale) is some(from) and not before.sea.ice.is_open(from) {
+    any to: Cell {
+      is_nearest_air(before.sea.ice, from, to) and @has_surfaced(whale, to, before.day)
+    }
+  } else {
+    @is_unmoved(before, whale)
+  }
+}
+
 // A whale can't wait under the ice, so any that's still there comes up by itself.
 pub fn Race.end_turn(edit self, pod: Pod) -> List<Event> fails Refusal {
   claim succeeds == (old @turn == pod)
@@ -178,9 +207,35 @@ pub fn Race.end_turn(edit self, pod: Pod) -> List<Event> fails Refusal {
     other.pod == pod or @sea.whales.get(other) == (old @sea.whales).get(other)
   }
 
+  claim if succeeds {
+    every whale: Whale {
+      if whale.pod == pod { @has_come_up(old self, whale) } else { @is_unmoved(old self, whale) }
+    }
+  }
+
+  // No whale is under the ice when its turn is over, or has gone more than two cells to get out.
+  claim if succeeds {
+    every whale, cell in @sea.whales {
+      whale.pod != pod
+        or (@sea.ice.is_open(cell)
+          and (old @sea.whales).get(whale) is some(from)
+          and from.distance_to(cell) <= 2)
+    }
+  }
+
   if @turn != pod { fail Refusal.not_your_turn }
   var events = List<Event>()
-  for whale in @swimmers(pod) {
+  waiting = @swimmers(pod)
+  for at, whale in waiting {
+    invariant identical(@sea.ice, old @sea.ice) and @day == old @day
+    invariant every other: Whale {
+      if waiting[..at].has(other) {
+        @has_come_up(old self, other)
+      } else {
+        @is_unmoved(old self, other) and @swum.has(other) == (old @swum).has(other)
+      }
+    }
+
     if @sea.is_under_ice(whale) {
       events.push(:ran_out_of_breath(whale))
       events.append(@swim(whale, @nearest_air(whale)) catch _ { panic("a whale couldn't come up") })
@@ -190,8 +245,31 @@ pub fn Race.end_turn(edit self, pod: Pod) -> List<Event> fails Refusal {
   events + @pass_turn(pod)
 }
 
+// Whether `to` is the open water within a held breath of `from` that's nearest, then westernmost,
+// then northernmost.
+spec fn is_nearest_air(surface: Ice, from: Cell, to: Cell) -> Bool {
+  is_air(surface, from, to) and every other: Cell {
+    if is_air(surface, from, other) {
+      if from.distance_to(to) != from.distance_to(other) {
+        from.distance_to(to) < from.distance_to(other)
+      } else if to.column != other.column {
+        to.column < other.column
+      } else {
+        to.row <= other.row
+      }
+    }
+  }
+}
+
+spec fn is_air(surface: Ice, from: Cell, to: Cell) -> Bool {
+  surface.is_open(to) and surface.pack.chart.has_route(from, to, sea.held_breath)
+}
+
 // Of two places that are as near, this is the one farther from the bay.
 fn Race.nearest_air(self, whale: Whale) -> Cell {
+  proved require @sea.whales.get(whale) is some(from) and not @sea.ice.is_open(from)
+  claim is_nearest_air(@sea.ice, @sea.whales[whale], result)
+
   from = @sea.whales[whale]
   @sea.breathing_places(whale).min_by(cell => (from.distance_to(cell), cell.column, cell.row))
     else panic("a whale has no air")

@@ -91,14 +91,45 @@ spec fn Race.has_frost_since(self, before: Race) -> Bool {
 }
 
 // What a whale scores for arriving on a day.
-pub fn points_on(day: Day) -> Int { last_day + 1 - day }
+pub fn points_on(day: Day) -> Int {
+  claim result == 20 - (day - 1)
+
+  last_day + 1 - day
+}
+
+spec fn Race.points_for(self, whale: Whale) -> Int {
+  if @arrivals.get(whale) is some(day) { points_on(day) } else { 0 }
+}
 
 pub fn Race.score(self, pod: Pod) -> Int {
-  @arrivals.filter_map((whale, day) => if whale.pod == pod { points_on(day) } else { none }).sum()
+  // Each of the pod's whales counts once, and no rival's does.
+  claim result
+    == @points_for(Whale { pod, number: 1 })
+      + @points_for(Whale { pod, number: 2 })
+      + @points_for(Whale { pod, number: 3 })
+
+  var total = 0
+  for number in 1..=sea.pod_size {
+    if @arrivals.get(Whale { pod, number }) is some(day) { total += points_on(day) }
+  }
+
+  total
 }
 
 // The pods with the best score, unless nobody has scored.
 pub fn Race.leaders(self) -> List<Pod> {
+  claim every pod: Pod {
+    result.has(pod)
+      == (@pods.has(pod)
+        and @score(pod) > 0
+        and every rival in @pods { @score(rival) <= @score(pod) })
+  }
+
+  // If a pod that's still racing has a whale in the bay, somebody wins, whoever has left.
+  claim every whale, _ in @arrivals {
+    if @pods.has(whale.pod) { not result.is_empty() }
+  }
+
   @pods.filter(pod => @score(pod) > 0 and @pods.all(rival => @score(rival) <= @score(pod)))
 }
 

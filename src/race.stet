@@ -139,6 +139,10 @@ pub fn Race.swimmers(self, pod: Pod) -> List<Whale> {
     result.has(whale) == (whale.pod == pod and @sea.whales.has(whale) and not @swum.has(whale))
   }
 
+  claim every at, whale in result {
+    every earlier in 0..at { result[earlier] != whale }
+  }
+
   @sea.whales_of(pod).filter(whale => not @swum.has(whale))
 }
 
@@ -155,6 +159,7 @@ pub fn Race.ways_to_shove(self, floe: FloeId) -> List<Direction> {
 
 pub fn Race.shove(edit self, pod: Pod, nudged: FloeId, direction: Direction) -> Event
     fails Refusal {
+  claim never panics
   claim succeeds
     == (old @turn == pod and old @may_shove and (old @sea).may_shove(nudged, direction))
   claim if succeeds {
@@ -191,6 +196,7 @@ spec fn Race.is_unmoved(self, before: Race, whale: Whale) -> Bool {
 }
 
 pub fn Race.swim(edit self, whale: Whale, to: Cell) -> List<Event> fails Refusal {
+  claim never panics
   claim succeeds
     == (old @turn == whale.pod and not (old @swum).has(whale) and (old @sea).may_swim(whale, to))
   claim if succeeds { @swum.has(whale) and not @may_shove }
@@ -228,6 +234,7 @@ spec fn Race.has_come_up(self, before: Race, whale: Whale) -> Bool {
 
 // A whale can't wait under the ice, so any that's still there comes up by itself.
 pub fn Race.end_turn(edit self, pod: Pod) -> List<Event> fails Refusal {
+  claim never panics
   claim succeeds == (old @turn == pod)
   claim if succeeds { @is_turn_after(pod, old @day) and @is_turn_fresh() }
   claim @has_frost_since(old self) and @pods == old @pods
@@ -299,6 +306,7 @@ spec fn is_air(surface: Ice, from: Cell, to: Cell) -> Bool {
 // Of two places that are as near, this is the one farther from the bay.
 fn Race.nearest_air(self, whale: Whale) -> Cell {
   proved require @sea.whales.get(whale) is some(from) and not @sea.ice.is_open(from)
+  claim never panics
   claim is_nearest_air(@sea.ice, @sea.whales[whale], result)
 
   from = @sea.whales[whale]
@@ -308,6 +316,7 @@ fn Race.nearest_air(self, whale: Whale) -> Cell {
 
 // Takes a pod out of the race, whose score then doesn't count.
 pub fn Race.withdraw(edit self, pod: Pod) -> List<Event> {
+  claim never panics
   claim identical(@sea.ice.pack, old @sea.ice.pack) and identical(@arrivals, old @arrivals)
   claim every other: Pod {
     @pods.has(other) == (other != pod and (old @pods).has(other))

@@ -19,6 +19,9 @@ const min_floe_size = 4
 const cover_percent = 75
 
 pub fn new_sea(seed: Seed, pod_count: PodCount) -> Sea {
+  // Each pod has all its whales.
+  claim every whale: Whale { result.whales.has(whale) == (Int(whale.pod) < pod_count) }
+
   var rng = random.new(seed)
   var fresh = Sea(Ice(scatter_floes(edit rng, scatter_islands(edit rng))))
   for pod in Pod.all[..pod_count] {

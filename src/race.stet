@@ -23,7 +23,7 @@ pub type Race {
   pub readonly day: Day = 1,
   pub readonly turn: Pod?,  // This is none once the race is over.
   pub readonly may_shove: Bool = true,
-  swum: Set<Whale> = Set(),  // The whales that have swum in this turn.
+  pub readonly swum: Set<Whale> = Set(),  // The whales that have swum in this turn.
   arrivals: Map<Whale, Day> = Map(),
 }
   // A whale that has scored is no longer at sea, so it can't score again.

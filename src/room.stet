@@ -16,6 +16,21 @@ data Member { client: ClientId, name: Name, pod: Pod? = none }
 
 // A finished race stays until the next starts or one of its players leaves.
 pub type Room { members: List<Member> = [], race: Race? = none, turn_began: MonotonicTime? = none }
+  claim @members.size <= 4
+
+  // No two members share a connection, a name or a pod.
+  claim every at, member in @members {
+    every earlier in 0..at { member.is_apart_from(@members[earlier]) }
+  }
+
+  // The pods in the race, even a finished one, are those that the members have.
+  claim every pod: Pod {
+    (@race is some(game) and game.pods.has(pod)) == any member in @members { member.pod == pod }
+  }
+
+spec fn Member.is_apart_from(self, other: Member) -> Bool {
+  @client != other.client and @name != other.name and (@pod is none or @pod != other.pod)
+}
 
 pub fn Room.new() -> Room { Room {} }
 
@@ -24,6 +39,13 @@ pub fn Room.is_empty(self) -> Bool { @members.is_empty() }
 fn Room.is_racing(self) -> Bool { @race is some(game) and not game.is_over() }
 
 pub fn Room.join(edit self, client: ClientId, name: Name) -> List<Message> {
+  require @members.all(member => member.client != client)
+  claim succeeds
+    == ((old @members).size < 4 and every member in old @members { member.name != name })
+  claim @members
+    == if succeeds { old @members + [Member { client, name, pod: none }] } else { old @members }
+  claim identical(@race, old @race)
+
   if @members.size >= max_members { fail Refusal.room_full }
   if @members.any(member => member.name == name) { fail Refusal.name_taken }
   @members.push(Member { client, name })
@@ -39,11 +61,24 @@ pub fn Room.join(edit self, client: ClientId, name: Name) -> List<Message> {
 }
 
 pub fn Room.leave(edit self, client: ClientId) -> List<Message> {
+  claim @members.map(member => member.client)
+    == (old @members).map(member => member.client).filter(other => other != client)
+
+  // A watcher's leaving doesn't touch the race. A player's clears it only if it was over.
+  claim if (old self).member(client).pod is none {
+    identical(@race, old @race)
+  } else {
+    (@race is none) == not (old self).is_racing()
+  }
+
   Member { name, pod, .. } = @member(client)
   farewell = @tell_all("{name} leaves.\n")
   @members.retain(member => member.client != client)
   leaving = pod else return farewell
-  if @is_racing() { return farewell + @announce(@game().withdraw(leaving)) }
+  if edit @race is some(game) and not game.is_over() {
+    events = game.withdraw(leaving)
+    return farewell + @announce(events)
+  }
 
   @race = none  // Its result would name a player who's gone.
   for edit member in @members { member.pod = none }
@@ -52,9 +87,27 @@ pub fn Room.leave(edit self, client: ClientId) -> List<Message> {
 
 // The members take their turns in the order that they joined.
 pub fn Room.start(edit self, client: ClientId, seed: Seed) -> List<Message> {
+  claim succeeds == not (old self).is_racing()
+  claim if fails { identical(self, old self) }
+  claim if succeeds {
+    @members.size == (old @members).size and every at, member in @members {
+      member.client == (old @members)[at].client and member.pod is some(pod) and Int(pod) == at
+    }
+  }
+
   if @is_racing() { fail Refusal.race_is_on }
   for at in 0..@members.size { @members[at].pod = Pod.all[at] }
-  @race = Race(generate.new_sea(seed, PodCount(@members.size)))
+  prove every at, member in @members { member.pod is some(pod) and Int(pod) == at }
+  prove every pod: Pod {
+    if Int(pod) < @members.size { @members[Int(pod)].pod == pod }
+  }
+
+  start = generate.new_sea(seed, PodCount(@members.size))
+  prove every pod: Pod {
+    start.whales.has(Whale { pod, number: 1 }) == (Int(pod) < @members.size)
+  }
+
+  @race = Race(start)
   @tell_all("{@member(client).name} starts a race on sea {seed}.\n") + @begin_turn()
 }
 
@@ -82,13 +135,38 @@ pub fn Room.preview(self, client: ClientId, shove: Shove) -> List<Message> {
   [Message { to: client, text }]
 }
 
+// Whether it's the turn of this client's own pod.
+spec fn Room.is_turn_of(self, client: ClientId) -> Bool {
+  @race is some(game)
+    and game.turn is some(pod)
+    and any member in @members { member.client == client and member.pod == pod }
+}
+
 pub fn Room.shove(edit self, client: ClientId, shove: Shove) -> List<Message> {
+  claim succeeds
+    == ((old self).is_turn_of(client)
+      and old @race is some(before)
+      and before.may_shove
+      and before.sea.may_shove(shove.floe, shove.direction))
+  claim if fails { identical(self, old self) }
+
   pod = @pod_of(client)
   event = @game().shove(pod, shove.floe, shove.direction)
   @announce([event]) + [@view(@game(), @member(client), pod)]
 }
 
+// Whether the player whose turn it is may make this swim.
+spec fn is_allowed(game: Race, swim: Swim) -> Bool {
+  pod = game.turn else return false
+  whale = Whale { pod, number: swim.number }
+  (swim.pod else pod) == pod and not game.swum.has(whale) and game.sea.may_swim(whale, swim.to)
+}
+
 pub fn Room.swim(edit self, client: ClientId, swim: Swim) -> List<Message> {
+  claim succeeds
+    == ((old self).is_turn_of(client) and old @race is some(before) and is_allowed(before, swim))
+  claim if fails { identical(self, old self) }
+
   pod = @pod_of(client)
   if swim.pod is some(named) and named != pod { fail Refusal.no_such_whale }
 
@@ -105,6 +183,9 @@ pub fn Room.swim(edit self, client: ClientId, swim: Swim) -> List<Message> {
 }
 
 pub fn Room.end_turn(edit self, client: ClientId) -> List<Message> {
+  claim succeeds == (old self).is_turn_of(client)
+  claim if fails { identical(self, old self) }
+
   pod = @pod_of(client)
   events = @game().end_turn(pod)
   @tell_all("{@member(client).name} ends the turn.\n") + @announce(events)

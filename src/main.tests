@@ -65,6 +65,32 @@ test "a mistyped, blank or overlong line doesn't end the connection, but quit do
   })
 }
 
+test "a line may have 256 bytes, and no more" with scenarios {
+  with_server(() => {
+    _ = receive("ann")
+    ending = each("\n", "\r\n")
+    expect send("ann", "help".pad_end(256) + ending).contains("join ROOM NAME")
+    expect send("ann", "help".pad_end(257) + ending) == "No: that line is too long.\n"
+    expect send("ann", "help" + ending).contains("join ROOM NAME")
+  })
+}
+
+test "a player who's silent for an hour is dropped, however much they're told" with scenarios {
+  with_server(() => {
+    gather("arctic", ["ann", "bob"])
+    for _ in 0..5 {
+      wait(11m + 50s)
+      _ = send("bob", "leave\njoin arctic bob\n")
+      expect receive("ann") != ""
+    }
+
+    expect receive("bob") == ""
+    wait(1m)
+    expect receive("ann") == "You've been silent too long. Goodbye.\n"
+    expect receive("bob") == "ann leaves.\n"
+  })
+}
+
 test "of five players who join at once, four get in" with scenarios {
   with_server(() => {
     for i in 0..5 { _ = receive("p{i}") }
@@ -235,6 +261,55 @@ test "a turn ends when its time is up, and the next player gets the whole time" 
     expect receive("bob") == ""
     wait(10s)
     expect receive("bob").starts_with("bob is out of time.\n")
+  })
+}
+
+test "nothing but a new turn restarts the clock" with scenarios {
+  with_server(() => {
+    start_race(["ann", "bob", "cy"])
+    wait(40s)
+    _ = send("ann", "look\ntry m w\nshove d n\nshove m w\nswim 1 c3\n")
+    _ = send("di", "join arctic di\nleave\n")
+    close("cy")
+    expect receive("bob").ends_with("cy leaves.\n")
+    wait(20s)
+    expect receive("bob").starts_with("ann is out of time.\n")
+
+    // When the player who's moving leaves, the next gets the whole time.
+    wait(40s)
+    _ = receive("ann")
+    close("bob")
+    expect receive("ann").ends_with("Your turn: shove, swim or end.\n")
+    wait(50s)
+    expect receive("ann") == ""
+    wait(10s)
+    expect receive("ann").starts_with("ann is out of time.\n")
+  })
+}
+
+test "a turn ends once, if its player ends it or leaves just as time runs out" with scenarios {
+  with_server(() => {
+    start_race(["ann", "bob", "cy"])
+    line = each("end\n", "leave\n")
+    wait(57s + 250ms * each(0..16))  // These fall on both sides of the deadline.
+    _ = simulate(only: [], () => send("ann", line))
+    wait(10s)
+    news = receive("bob")
+    expect news.count("Your turn") == 1 and not news.contains("Waiting for")
+  })
+}
+
+test "an abandoned race runs out its twenty days, and then its clock stops" with scenarios {
+  with_server(() => {
+    start_race(["ann"])
+    var news = ""
+    for _ in 0..25 {
+      wait(60s)
+      news.add(receive("ann"))
+    }
+
+    expect news.count("ann is out of time.") == 20
+    expect news.ends_with("Nobody reached the bay. Type start for another.\n")
   })
 }
 

@@ -1,0 +1,71 @@
+import ./pictures { cell, sea_of }
+
+const ann = ClientId(1)
+const bob = ClientId(2)
+
+// Ann and Bob race from this position.
+fn room_of(picture: [Str], whales: [(Str, Str)]) -> Room {
+  members: List<Member> = [
+    Member { client: ann, name: "ann", pod: :first },
+    Member { client: bob, name: "bob", pod: :second },
+  ]
+
+  Room { members, race: Race(sea_of(picture, whales)) }
+}
+
+fn heard_by(client: ClientId, messages: [Message]) -> Text {
+  messages.filter(message => message.to == client).map(message => message.text).join("")
+}
+
+fn first_whale_to(place: Str) -> Swim { Swim { pod: none, number: 1, to: cell(place) } }
+
+test "everyone hears of an arrival, and of who wins" {
+  (bobs_place, bobs_line, outcome) = each(
+    ("c22", "bob has 0 points: &1 c22.\n", "ann wins."),
+    ("c23", "bob has 20 points: all in the bay.\n", "ann and bob share the win."),
+  )
+  reader = each(ann, bob)
+  var room = room_of([], [("@1", "a20"), ("&1", "c20")])
+  expect heard_by(reader, room.swim(ann, first_whale_to("a23")))
+    .starts_with("@1 swims from a20 to a23.\n@1 is in the bay! ann scores 20.\n")
+  expect heard_by(reader, room.swim(bob, first_whale_to(bobs_place))).ends_with(
+    "ann has 20 points: all in the bay.\n{bobs_line}The race is over. {outcome} Type start for another.\n"
+  )
+}
+
+test "a pod that gets home and leaves before the day is out ends nothing, and wins nothing" {
+  var room = room_of([], [("@1", "a20"), ("&1", "c16")])
+  _ = room.swim(ann, first_whale_to("a23"))
+  expect heard_by(bob, room.leave(ann)) == "ann leaves.\n"
+  expect heard_by(bob, room.swim(bob, first_whale_to("c20"))).contains("Night falls.\n\nDay 2 ")
+
+  ending = heard_by(bob, room.swim(bob, first_whale_to("c23")))
+  expect ending.ends_with(
+    "bob has 19 points: all in the bay.\nThe race is over. bob wins. Type start for another.\n"
+  )
+  expect not ending.contains("ann")
+}
+
+test "a player who comes back only watches the race that they left" {
+  var room = room_of([], [("@1", "a1"), ("&1", "c1")])
+  _ = room.leave(ann)
+  _ = room.join(ann, "ann")
+  _ = room.end_turn(bob)
+  expect room.end_turn(ann) fails :only_watching
+  expect room.look(bob, "ann") fails :no_such_player
+}
+
+test "a shove names the floes that it pushes, and a night counts the cells that freeze" {
+  var room = room_of([".AB.#.#"], [("@1", "e1"), ("&1", "f1")])
+  expect heard_by(bob, room.shove(ann, Shove { floe: 0, direction: :east }))
+    == "ann shoves A east, which pushes B.\n"
+  for client in [ann, bob, ann] { _ = room.end_turn(client) }
+  expect heard_by(ann, room.end_turn(bob)).contains("Night falls, and ice closes 1 cell.\n")
+}
+
+test "a player who can neither shove nor swim is told so, and can still end the turn" {
+  var room = room_of([".#", "##"], [("@1", "a1"), ("&1", "e1")])
+  expect heard_by(ann, room.look(ann, none))
+    .ends_with("@1 can reach nothing\nNo floe can be shoved.\nYour turn: shove, swim or end.\n")
+  expect heard_by(ann, room.end_turn(ann)).ends_with("Waiting for bob.\n")
+}

@@ -2,8 +2,10 @@
 """Plays whole races against the built server over real sockets, and then fills the server.
 
 A referee, written from README.md's rules, keeps its own sea. At every turn the server's map, list
-of shoves, breathing places and scores have to agree with it.
+of shoves, breathing places and scores have to agree with it. In the rough races, players shove
+floes over whales, leave their own under the ice, and drop out.
 """
+import collections
 import os
 import random
 import re
@@ -16,6 +18,9 @@ WIDTH, HEIGHT, BAY = 24, 10, 22
 CELLS = {(x, y) for x in range(WIDTH) for y in range(HEIGHT)}
 WAYS = {"n": (0, -1), "e": (1, 0), "s": (0, 1), "w": (-1, 0)}
 SYMBOLS = "@&%$"
+NAMES = dict(zip(SYMBOLS, ["ann", "bob", "cy", "di"]))
+
+seen = collections.Counter()  # How often each rare thing has happened.
 
 
 class Player:
@@ -38,6 +43,10 @@ class Player:
 
     def read_reply(self):
         return self.read_until("Your turn", "Waiting for", "The race is over", "No:")
+
+    def close(self):
+        self.lines.close()
+        self.socket.close()
 
 
 def gather(room, names):
@@ -80,7 +89,8 @@ class Referee:
         self.water = {cell for cell in CELLS if faces[cell] != "##"}
         self.whales = {face: cell for cell, face in faces.items() if face[0] in SYMBOLS}
         self.slush, self.new_ice = set(), set()
-        self.scores = dict.fromkeys(SYMBOLS, 0)
+        self.scores = {symbol: 0 for symbol in SYMBOLS if self.pod(symbol)}
+        self.day = 1
 
     def open_water(self, floes=None):
         return self.water.difference(self.new_ice, *(floes or self.floes).values())
@@ -121,7 +131,51 @@ class Referee:
         air = self.open_water(floes)
         return sum(max(self.places(whale, air), default=(0, 0))[0] for whale in self.pod(symbol))
 
+    def covered(self, floes=None):
+        air = self.open_water(floes)
+        return [whale for whale, cell in sorted(self.whales.items()) if cell not in air]
+
+    def swim(self, whale, to):
+        """Returns the news of it."""
+        news = [f"{whale} swims from {name_of(self.whales[whale])} to {name_of(to)}."]
+        self.whales[whale] = to
+        if to[0] >= BAY:
+            del self.whales[whale]
+            self.scores[whale[0]] += 21 - self.day
+            news.append(f"{whale} is in the bay! {NAMES[whale[0]]} scores {21 - self.day}.")
+        return news
+
+    def end_turn(self, symbol):
+        """Brings up the pod's covered whales, and returns the news of it."""
+        news = [f"{NAMES[symbol]} ends the turn."]
+        covered = [whale for whale in self.covered() if whale[0] == symbol]
+        for whale in covered:
+            x, y = self.whales[whale]
+            ranked = sorted((abs(to[0] - x) + abs(to[1] - y), to) for to in self.places(whale, self.open_water()))
+            news += [f"{whale} has to come up for air."] + self.swim(whale, ranked[0][1])
+            ties = [to for distance, to in ranked if distance == ranked[0][0]]
+            seen["a whale came up north rather than south"] += len(ties) > 1 and ties[0][0] == ties[1][0]
+        seen["several whales came up at once"] += len(covered) > 1
+        return news
+
+    def forfeit(self, symbol):
+        for whale in self.pod(symbol):
+            del self.whales[whale]
+        score = self.scores.pop(symbol)
+        seen["the leader left"] += score > max(self.scores.values())
+
+    def is_last_day(self):
+        return self.day == 20 or not all(map(self.pod, self.scores))
+
+    def outcome(self):
+        best = max(self.scores.values())
+        winners = [NAMES[symbol] for symbol, score in self.scores.items() if score == best]
+        if best == 0:
+            return "Nobody reached the bay."
+        return f"{winners[0]} wins." if len(winners) == 1 else f"{' and '.join(winners)} share the win."
+
     def night(self):
+        self.day += 1
         air = self.open_water()
         unused = air.difference(*(self.within(at, 0 if at in air else 2) for at in self.whales.values()))
         cracks = {cell for cell in unused if cell[0] < BAY
@@ -129,7 +183,16 @@ class Referee:
         self.new_ice |= cracks & self.slush
         self.slush = cracks - self.slush
 
+    def check_standings(self, view):
+        assert any(line.startswith(f"Day {self.day} of 20.") for line in view), view
+        expected = []
+        for symbol, score in self.scores.items():
+            places = ", ".join(f"{whale} {name_of(self.whales[whale])}" for whale in self.pod(symbol))
+            expected.append(f"{NAMES[symbol]} has {score} points: {places or 'all in the bay'}.")
+        assert [line for line in view if " points: " in line] == expected, view
+
     def check(self, view, symbol):
+        self.check_standings(view)
         faces, floes = read_map(view)
         assert floes == self.floes, view
         air, marked = self.open_water(), set()
@@ -148,73 +211,110 @@ class Referee:
                 assert (face == "//") == (cell in self.new_ice), view
 
 
-def play_turn(referee, player, symbol, view, day, rng):
-    """Makes the shove and swims that get farthest east, after trying shoves that aren't allowed."""
-    referee.check(view, symbol)
-    results = {(floe, way): referee.after_shove(floe, way) for floe in sorted(referee.floes) for way in WAYS}
-    allowed = [shove for shove, result in results.items() if isinstance(result, dict)]
-    listed = re.findall(r"\b([A-Z]):([nesw]+)", "\n".join(view))
-    assert [(floe, way) for floe, ways in listed for way in ways] == allowed, view
-    for (floe, way), result in results.items():
-        if isinstance(result, str):
+class Race:
+    """Plays one race, and checks all that the players are shown against the referee."""
+
+    def __init__(self, seed, count, is_rough):
+        self.players = dict(zip(SYMBOLS, gather(f"race{seed}", list(NAMES.values())[:count])))
+        self.players["@"].send(f"start {seed}")
+        self.views = {symbol: player.read_reply() for symbol, player in self.players.items()}
+        self.referee, self.rng, self.is_rough = Referee(self.views["@"]), random.Random(seed), is_rough
+
+    def play(self):
+        """Returns the day on which the race ended."""
+        while True:
+            for symbol in SYMBOLS:
+                if symbol in self.players:
+                    self.play_turn(symbol)
+            if self.referee.is_last_day():
+                break
+            self.referee.night()
+
+        for symbol, player in self.players.items():
+            view = self.views[symbol]
+            self.referee.check_standings(view)
+            assert view[-1] == f"The race is over. {self.referee.outcome()} Type start for another.", view
+            player.send("quit")
+            player.read_until("Goodbye")
+            player.close()
+        return self.referee.day
+
+    def play_turn(self, symbol):
+        for each, view in self.views.items():
+            assert view[-1].startswith("Your turn" if each == symbol else f"Waiting for {NAMES[symbol]}."), view
+        self.shove(symbol)
+        if self.is_rough:
+            self.maybe_drop_out(symbol)
+        self.views = {symbol: self.swim(symbol)} if symbol in self.players else {}
+        self.views |= {each: other.read_reply() for each, other in self.players.items() if each != symbol}
+
+    def shove(self, symbol):
+        """Tries the shoves that aren't allowed, and then makes the best of those that are."""
+        referee, player, view = self.referee, self.players[symbol], self.views[symbol]
+        referee.check(view, symbol)
+        results = {(floe, way): referee.after_shove(floe, way) for floe in sorted(referee.floes) for way in WAYS}
+        allowed = [shove for shove, result in results.items() if isinstance(result, dict)]
+        listed = re.findall(r"\b([A-Z]):([nesw]+)", "\n".join(view))
+        assert [(floe, way) for floe, ways in listed for way in ways] == allowed, view
+        for (floe, way), result in results.items():
+            if isinstance(result, str):
+                player.send(f"shove {floe} {way}")
+                assert result in player.read_reply()[-1]
+                seen["a shove was refused for want of air"] += result == "no open water"
+
+        def worth(shove):
+            if self.is_rough:
+                return len(referee.covered(results[shove])) + self.rng.random()
+            return referee.progress(symbol, results[shove]) + self.rng.random()
+
+        if allowed:
+            floe, way = max(allowed, key=worth)
+            referee.move_floes(results[floe, way])
             player.send(f"shove {floe} {way}")
-            assert result in player.read_reply()[-1]
+            referee.check(player.read_reply(), symbol)
 
-    if allowed:
-        floe, way = max(allowed, key=lambda shove: referee.progress(symbol, results[shove]) + rng.random())
-        referee.move_floes(results[floe, way])
-        player.send(f"shove {floe} {way}")
-        referee.check(player.read_reply(), symbol)
+    def maybe_drop_out(self, mover):
+        """Now and then a player leaves or hangs up, and more often one who has scored."""
+        symbol = self.rng.choice(list(self.players))
+        if len(self.players) == 1 or self.rng.random() > (0.5 if self.referee.scores[symbol] else 0.02):
+            return
+        player = self.players.pop(symbol)
+        if self.rng.random() < 0.5:
+            player.send("leave")
+            player.read_until(f"{player.name} leaves.")
+        player.close()
+        for other in self.players.values():
+            other.read_until(f"{player.name} leaves.")
+        self.referee.forfeit(symbol)
+        seen["a player left on their own turn" if symbol == mover else "a player left on a rival's turn"] += 1
 
-    air, stays = referee.open_water(), False
-    for whale in referee.pod(symbol):
-        places = referee.places(whale, air)
-        to = max(sorted(places), key=lambda cell: cell[0] + rng.random(), default=None)
-        if referee.whales[whale] in air and (to is None or to[0] < referee.whales[whale][0]):
-            stays = True
-            continue
-        player.send(f"swim {whale} {name_of(to)}")
-        view = player.read_reply()
-        assert view[0] == f"{whale} swims from {name_of(referee.whales[whale])} to {name_of(to)}.", view
-        referee.whales[whale] = to
-        if to[0] >= BAY:
-            del referee.whales[whale]
-            referee.scores[symbol] += 21 - day
-    if stays:
-        player.send("end")
-        view = player.read_reply()
+    def swim(self, symbol):
+        """Swims as far east as it can, and ends the turn. Returns the view that follows."""
+        referee, player = self.referee, self.players[symbol]
+        air, stays = referee.open_water(), False
+        for whale in referee.pod(symbol):
+            to = max(sorted(referee.places(whale, air)), key=lambda cell: cell[0] + self.rng.random(), default=None)
+            if referee.whales[whale] in air:
+                is_left = to is None or to[0] < referee.whales[whale][0]
+            else:
+                is_left = self.is_rough and self.rng.random() < 0.7
+            if is_left:
+                stays = True
+            else:
+                view = expect_news(player, f"swim {whale} {name_of(to)}", referee.swim(whale, to))
+        return expect_news(player, "end", referee.end_turn(symbol)) if stays else view
+
+
+def expect_news(player, line, news):
+    player.send(line)
+    view = player.read_reply()
+    assert view[:len(news)] == news, (news, view)
     return view
-
-
-def play_race(seed, count):
-    """Returns the day on which the race ended."""
-    players = dict(zip(SYMBOLS, gather(f"race{seed}", ["ann", "bob", "cy", "di"][:count])))
-    players["@"].send(f"start {seed}")
-    views = {symbol: player.read_reply() for symbol, player in players.items()}
-    referee, rng = Referee(views["@"]), random.Random(seed)
-    for day in range(1, 21):
-        for symbol, player in players.items():
-            mine = play_turn(referee, player, symbol, views[symbol], day, rng)
-            views = {each: mine if each == symbol else other.read_reply() for each, other in players.items()}
-        if not all(referee.pod(symbol) for symbol in players):
-            break
-        referee.night()
-
-    best = max(referee.scores.values())
-    for symbol, player in players.items():
-        assert views["@"][-1].startswith("The race is over."), views["@"]
-        assert f"{player.name} has {referee.scores[symbol]} points" in "\n".join(views["@"])
-        assert (f" {player.name} " in views["@"][-1]) == (0 < best == referee.scores[symbol])
-        player.send("quit")
-        player.read_until("Goodbye")
-        player.lines.close()
-        player.socket.close()
-    return day
 
 
 def fill_server():
     """Runs a race in each of 250 full rooms, which is as many players as the server takes."""
-    rooms = [gather(f"full{room}", ["ann", "bob", "cy", "di"]) for room in range(250)]
+    rooms = [gather(f"full{room}", NAMES.values()) for room in range(250)]
     for seed, players in enumerate(rooms):
         players[0].send(f"start {seed}")
     for seat in range(4):
@@ -232,9 +332,13 @@ def main():
     server = subprocess.Popen(command, stdout=subprocess.PIPE, text=True)
     try:
         assert server.stdout.readline().startswith("listening on")
-        days = [play_race(seed, 1 + seed % 4) for seed in range(24)]
+        days = [Race(seed, 1 + seed % 4, is_rough=False).play() for seed in range(24)]
         print("The races ended on days", days)
         assert sum(day < 20 for day in days) >= 18, "most seas should be crossable"
+
+        days = [Race(seed, 2 + seed % 3, is_rough=True).play() for seed in range(24, 36)]
+        print("The rough races ended on days", days, dict(seen))
+        assert len(+seen) == 6, "each rare thing should happen at least once"
 
         rooms = fill_server()
         server.terminate()

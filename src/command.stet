@@ -96,11 +96,13 @@ fn parse_swim(whale: Str, cell: Str) -> Swim? {
 expect parse("  JOIN Arctic  ann2 ") == :join("arctic", "ann2")
 expect parse("join arctic") fails :unknown_command
 expect parse("join arctic a\u{1b}[2J") fails :bad_name
+expect parse("join a abcdefghijklmnop") == :join("a", "abcdefghijklmnop")
 expect parse("join arctic abcdefghijklmnopq") fails :bad_name
 expect parse("start 999999") == :start(999_999)
 expect parse(each("start 1000000", "start -1", "start now")) fails :bad_seed
 expect parse(each("shove C west", "shove c w")) == :shove(Shove { floe: 2, direction: :west })
 expect parse(each("shove", "shove 1 e", "shove ab e", "shove a up", "shove é e")) fails :bad_shove
+expect parse(each("try", "try 1 e", "try a up")) fails :bad_shove
 expect parse("swim 3 B1") == :swim(Swim { pod: none, number: 3, to: Cell { column: 0, row: 1 } })
 expect parse("swim &3 b1") is :swim(Swim { pod: some(:second), number: 3, .. })
 expect parse(each("swim 1", "swim 0 a1", "swim 4 a1", "swim @ a1", "swim 1 k1")) fails :bad_swim

@@ -9,12 +9,19 @@ fn is_connected(cells: [Cell]) -> Bool {
   found.size == cells.size
 }
 
-test "a new sea has whole floes, an open bay, and a level start" (seed: Seed, pods: PodCount) {
+test "a new sea has whole floes, a way to an open bay, and a level start" (
+  seed: Seed,
+  pods: PodCount,
+) {
   fresh = new_sea(seed, pods)
   floes = fresh.ice.pack.floes
   expect 10 <= floes.size <= 26
   expect floes.all(floe => floe.cells.size >= 4 and is_connected(floe.cells))
   expect grid.all_cells().all(cell => fresh.ice.is_open(cell) or not cell.is_in_bay())
+
+  // Land doesn't wall off the bay.
+  chart = fresh.ice.pack.chart
+  expect chart.reach(Cell { column: 0, row: 0 }, 40).any(cell => cell.is_in_bay())
 
   expect Set.of(fresh.whales.values()).size == 3 * pods
   for pod in Pod.all[..pods] {

@@ -6,6 +6,19 @@ test "an outbox that overflows ends with a goodbye" {
     == Outbox { text: "x".repeat(64 << 10) + "You fell too far behind. Goodbye.\n", is_last: true }
 }
 
+test "the clock doesn't end a turn that began after it looked, or mind a room that's gone" {
+  var lobby = Lobby { turn_limit: 60s }, tx = Tx.for_test()
+  client = lobby.connect()
+  for line in ["join arctic ann", "start 1"] { lobby.run(edit tx, client, command.parse(line)) }
+  _ = tasks.sleep(60s)
+  expect lobby.overdue_rooms(Clock.monotonic()) == ["arctic"]
+
+  lobby.run(edit tx, client, each(Command.end, :leave))
+  _ = lobby.take_outbox(client)
+  lobby.end_overdue_turn(edit tx, "arctic")
+  expect not lobby.has_output(client)
+}
+
 type Action = join(is_arctic: Bool) | leave | reconnect | start | look | shove(u8) | swim(u8) | end
 type Guest = Int where 0 <= it < 5
 

@@ -131,6 +131,18 @@ test "a race starts for the whole room, and each player sees where their own pod
   })
 }
 
+test "a race with no sea's number is on a random one" with scenarios {
+  with_server(() => {
+    openings = List.filled_by(3, i => {
+      _ = send("p{i}", "join room{i} ann\n")
+      Text(send("p{i}", "start\n").lines()[0])
+    })
+
+    expect openings.all(line => line.starts_with("ann starts a race on sea "))
+    expect Set.of(openings).size == 3
+  })
+}
+
 test "a latecomer watches, and a player who drops out passes the turn on" with scenarios {
   with_server(() => {
     start_race(["ann", "bob"])
@@ -204,7 +216,7 @@ test "nobody moves out of turn, from the sidelines, or with a rival's whale" wit
     for name in ["ann", "bob"] { _ = receive(name) }
     before = send("ann", "look\n")
 
-    for line in ["shove m w\n", "swim 1 a1\n", "end\n"] {
+    for line in ["shove m w\n", "try m w\n", "swim 1 a1\n", "end\n"] {
       expect send("bob", line) == "No: it isn't your turn.\n"
       expect send("cy", line) == "No: you're only watching this race.\n"
       expect send("di", line) == "No: no race is on. Type start.\n"
@@ -263,6 +275,19 @@ test "a turn ends when its time is up, and the next player gets the whole time" 
     expect receive("bob").starts_with("bob is out of time.\n")
   })
 }
+
+test "a turn lasts five minutes by default, in every room at once" with scenarios {
+  scenarios.run(main, settings: ["--listen", "127.0.0.1:8090"], () => {
+    _ = tasks.map_index(20, i => send("p{i}", "join room{i} p{i}\nstart 1\n"))
+    wait(298s)
+    expect tasks.map_index(20, i => receive("p{i}")).all(news => news == "")
+    wait(3s)
+    expect tasks.map_index(20, i => receive("p{i}")).all(news => news.contains("is out of time."))
+  })
+}
+
+expect TurnSeconds.of(each(1, 900)) is not none
+expect TurnSeconds.of(each(0, 901)) is none
 
 test "nothing but a new turn restarts the clock" with scenarios {
   with_server(() => {
@@ -329,7 +354,9 @@ test "a watcher who stops reading doesn't hold up the race, and is dropped" with
     }
 
     expect send("ann", "end\n").contains("The race is over. Nobody reached the bay.")
-    wait(60s)
+    wait(50s)
+    expect receive("ann") == ""
+    wait(10s)
     expect receive("ann") == "bob leaves.\n"
   })
 }

@@ -72,6 +72,7 @@ pub fn Pack.is_clear(self, cell: Cell) -> Bool {
 
 pub fn Pack.add(edit self, take floe: Floe) {
   require floe.cells.all(cell => @is_clear(cell))
+  claim @floes == old @floes + [floe] and identical(@chart, old @chart)
 
   @floes.push(floe)
 }

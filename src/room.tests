@@ -69,3 +69,16 @@ test "a player who can neither shove nor swim is told so, and can still end the 
     .ends_with("@1 can reach nothing\nNo floe can be shoved.\nYour turn: shove, swim or end.\n")
   expect heard_by(ann, room.end_turn(ann)).ends_with("Waiting for bob.\n")
 }
+
+test "a view marks only the whales that may still swim, and gives today's points" {
+  cy = ClientId(3)
+  var room = room_of([], [("@1", "a1"), ("&1", "c1"), ("&2", "e1")])
+  _ = room.join(cy, "cy")
+  for client in [ann, bob, ann] { _ = room.end_turn(client) }
+  _ = room.swim(bob, first_whale_to("c2"))
+
+  // A watcher sees the pod whose turn it is.
+  view = heard_by(cy, room.look(cy, none))
+  expect view.starts_with("\nDay 2 of 20. A whale that reaches the bay today scores 19.\n")
+  expect view.count(" can reach ") == 1 and view.contains("&2 can reach ")
+}

@@ -1,19 +1,16 @@
 #!/usr/bin/env python3
-"""Plays whole races against the built server over real sockets, and then fills the server.
+"""Plays whole races against the built server over real sockets.
 
 A referee, written from README.md's rules, keeps its own sea. At every turn the server's map, list
 of shoves, breathing places and scores have to agree with it. In the rough races, players shove
 floes over whales, leave their own under the ice, and drop out.
 """
 import collections
-import os
 import random
 import re
-import resource
-import socket
-import subprocess
 
-PORT = int(os.environ["PORT"])
+from client import gather, running_server
+
 WIDTH, HEIGHT, BAY = 24, 10, 22
 CELLS = {(x, y) for x in range(WIDTH) for y in range(HEIGHT)}
 WAYS = {"n": (0, -1), "e": (1, 0), "s": (0, 1), "w": (-1, 0)}
@@ -21,40 +18,6 @@ SYMBOLS = "@&%$"
 NAMES = dict(zip(SYMBOLS, ["ann", "bob", "cy", "di"]))
 
 seen = collections.Counter()  # How often each rare thing has happened.
-
-
-class Player:
-    def __init__(self, name):
-        self.name = name
-        self.socket = socket.create_connection(("127.0.0.1", PORT), timeout=60)
-        self.lines = self.socket.makefile("r")
-
-    def send(self, line):
-        self.socket.sendall(f"{line}\n".encode())
-
-    def read_until(self, *starts):
-        """Returns the lines up to and including the first that has one of these beginnings."""
-        lines = []
-        for line in self.lines:
-            lines.append(line.rstrip("\n"))
-            if line.startswith(starts):
-                return lines
-        raise AssertionError(f"{self.name} was disconnected after {lines}")
-
-    def read_reply(self):
-        return self.read_until("Your turn", "Waiting for", "The race is over", "No:")
-
-    def close(self):
-        self.lines.close()
-        self.socket.close()
-
-
-def gather(room, names):
-    players = [Player(name) for name in names]
-    for player in players:
-        player.send(f"join {room} {player.name}")
-        player.read_until("Type start")
-    return players
 
 
 def step(cell, way):
@@ -312,26 +275,8 @@ def expect_news(player, line, news):
     return view
 
 
-def fill_server():
-    """Runs a race in each of 250 full rooms, which is as many players as the server takes."""
-    rooms = [gather(f"full{room}", NAMES.values()) for room in range(250)]
-    for seed, players in enumerate(rooms):
-        players[0].send(f"start {seed}")
-    for seat in range(4):
-        for players in rooms:
-            assert [player.read_reply()[-1][:4] == "Your" for player in players].index(True) == seat
-            players[seat].send("end")
-    Player("late").read_until("The server is full.")
-    return rooms
-
-
 def main():
-    _, most_files = resource.getrlimit(resource.RLIMIT_NOFILE)
-    resource.setrlimit(resource.RLIMIT_NOFILE, (min(most_files, 4096), most_files))
-    command = [os.environ["PROGRAM"], "--listen", f"127.0.0.1:{PORT}"]
-    server = subprocess.Popen(command, stdout=subprocess.PIPE, text=True)
-    try:
-        assert server.stdout.readline().startswith("listening on")
+    with running_server():
         days = [Race(seed, 1 + seed % 4, is_rough=False).play() for seed in range(24)]
         print("The races ended on days", days)
         assert sum(day < 20 for day in days) >= 18, "most seas should be crossable"
@@ -339,13 +284,6 @@ def main():
         days = [Race(seed, 2 + seed % 3, is_rough=True).play() for seed in range(24, 36)]
         print("The rough races ended on days", days, dict(seen))
         assert len(+seen) == 6, "each rare thing should happen at least once"
-
-        rooms = fill_server()
-        server.terminate()
-        assert server.wait(10) == 0
-        rooms[0][0].read_until("The server is stopping.")
-    finally:
-        server.kill()
 
 
 main()

@@ -1,0 +1,52 @@
+"""Starts the built server, and connects players to it. The scripts in this folder share it."""
+import contextlib
+import os
+import socket
+import subprocess
+
+PORT = int(os.environ["PORT"])
+
+
+@contextlib.contextmanager
+def running_server():
+    command = [os.environ["PROGRAM"], "--listen", f"127.0.0.1:{PORT}"]
+    server = subprocess.Popen(command, stdout=subprocess.PIPE, text=True)
+    try:
+        assert server.stdout.readline().startswith("listening on")
+        yield server
+    finally:
+        server.kill()
+
+
+class Player:
+    def __init__(self, name):
+        self.name = name
+        self.socket = socket.create_connection(("127.0.0.1", PORT), timeout=60)
+        self.lines = self.socket.makefile("r")
+
+    def send(self, line):
+        self.socket.sendall(f"{line}\n".encode())
+
+    def read_until(self, *starts):
+        """Returns the lines up to and including the first that has one of these beginnings."""
+        lines = []
+        for line in self.lines:
+            lines.append(line.rstrip("\n"))
+            if line.startswith(starts):
+                return lines
+        raise AssertionError(f"{self.name} was disconnected after {lines}")
+
+    def read_reply(self):
+        return self.read_until("Your turn", "Waiting for", "The race is over", "No:")
+
+    def close(self):
+        self.lines.close()
+        self.socket.close()
+
+
+def gather(room, names):
+    players = [Player(name) for name in names]
+    for player in players:
+        player.send(f"join {room} {player.name}")
+        player.read_until("Type start")
+    return players

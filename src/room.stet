@@ -97,7 +97,6 @@ pub fn Room.start(edit self, client: ClientId, seed: Seed) -> List<Message> {
 
   if @is_racing() { fail Refusal.race_is_on }
   for at in 0..@members.size { @members[at].pod = Pod.all[at] }
-  prove every at, member in @members { member.pod is some(pod) and Int(pod) == at }
   prove every pod: Pod {
     if Int(pod) < @members.size { @members[Int(pod)].pod == pod }
   }

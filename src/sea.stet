@@ -133,6 +133,7 @@ pub fn Sea.shove(edit self, nudged: FloeId, direction: Direction) -> List<FloeId
       }
     }
   } by {
+    // Any chain of this shove has the floes that moved, so it foresees the same air.
     @ice.pack.chain_is_unique(chain, moved, nudged, direction)
     air_is_foreseen(@ice, after, chain, nudged, direction)
   }

@@ -95,6 +95,10 @@ pub fn Room.start(edit self, client: ClientId, seed: Seed) -> List<Message> {
     }
   }
 
+  claim if succeeds {
+    @race is some(game) and game.day == 1 and game.turn == :first
+  }
+
   if @is_racing() { fail Refusal.race_is_on }
   for at in 0..@members.size { @members[at].pod = Pod.all[at] }
   prove every pod: Pod {

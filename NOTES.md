@@ -24,4 +24,6 @@
 - Where whales share a cell, the map draws one of them, from the marked pod if it can. The lines below the map place them all.
 - A mistyped line, or one over 256 bytes, is refused and the connection stays open.
 - The server takes 1,000 connections. It drops one that's silent for an hour, that reads nothing for a minute while output waits, or that falls 64 KB behind.
+- When the server is full, a newcomer takes the place of a connection that is over five seconds old and has never typed anything.
+- A connection that begins as a web request does is closed, so that a web page can't play.
 - Nothing is saved, so stopping the server ends every race.

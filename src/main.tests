@@ -65,6 +65,14 @@ test "a mistyped, blank or overlong line doesn't end the connection, but quit do
   })
 }
 
+test "a connection that begins as a web request is closed, so a page can't play" with scenarios {
+  with_server(() => {
+    gather("arctic", ["ann"])
+    expect write_bytes("page", "POST / HTTP/1.1\r\n\r\njoin arctic bob\n", 1s).is_closed()
+    expect receive("ann") == ""
+  })
+}
+
 test "a line may have 256 bytes, and no more" with scenarios {
   with_server(() => {
     _ = receive("ann")

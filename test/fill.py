@@ -2,6 +2,7 @@
 """Fills the built server with players over real sockets, and then stops it."""
 import resource
 import socket
+import time
 
 from client import Player, gather, running_server
 
@@ -36,7 +37,11 @@ def main():
     resource.setrlimit(resource.RLIMIT_NOFILE, (min(most_files, 4096), most_files))
     with running_server() as server:
         come_and_go()
+        silent = Player("silent")
+        silent.read_until("Room to Breathe")
+        time.sleep(6)  # After five seconds, it no longer holds its place against a newcomer.
         rooms = fill_server()
+        silent.read_until("The server is full.")
         server.terminate()
         assert server.wait(10) == 0
         rooms[0][0].read_until("The server is stopping.")

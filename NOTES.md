@@ -13,12 +13,14 @@
 4. Every whale always has open water in reach. Neither a shove nor the frost takes the last of it.
 5. I move only on my turn, with one shove and one swim for each whale, and nobody else moves my whales.
 6. A whale scores once, when it arrives in the far bay.
+7. No whale of mine is still under the ice when my turn is over.
+8. Each pod that's racing has one turn a day, and one that has left can't hold up the race or win it.
 
 ## Other rules
 - Names, rooms and commands ignore case. A name or a room is 1 to 16 letters or digits, and a name is unique only in its room.
 - Anyone who knows a room's name may join it, and any member may start a race. Turns go in the order of joining.
 - Somebody who joins during a race watches it, takes one of the room's four places, and plays in the next.
-- A player who leaves or loses their connection forfeits: their whales and score are gone, and they can't rejoin that race. The others play on, even alone.
+- A player who leaves or loses their connection forfeits: their whales and score are gone, and they can't rejoin that race. The others play on, even alone, and even if the leaver got every whale home that day.
 - A finished race can be looked at until the next starts or one of its players leaves.
 - A whale that comes up by itself takes the place that's fewest rows and columns away, then the westernmost, then the northernmost. If that's in the bay, it scores.
 - Where whales share a cell, the map draws one of them, from the marked pod if it can. The lines below the map place them all.

@@ -57,14 +57,35 @@ A refused command is answered by a line that begins with `No:`, and changes noth
 
 ## What's proved
 
+**The ice**
 - Floes never overlap each other or land.
-- A shove moves the nudged floe and just those in its way, each by one cell and in the same shape. Swims, nights and players leaving move no floe. A shove that's blocked or refused changes nothing.
-- Every whale always has open water in reach, whatever the shoves and the frost do.
-- A swim is allowed exactly when the rules above allow it, so none is longer than the whale's breath or crosses land. The breathing places that are worked out for a whale are exactly those it may swim to.
-- A pod can shove, swim or end only on its turn. Until that turn ends it can't shove twice, shove after a swim, or swim a whale twice. Nothing that it does moves a rival's whale.
-- A swim counts as an arrival exactly when it ends in the bay, and that whale is then never at sea again.
+- A shove is accepted exactly when the rules above allow it, and the allowed shoves that are worked out for a player are exactly those. One that's blocked or refused changes nothing.
+- A shove moves the nudged floe and just those in its way, each by one cell and in the same shape, and crushes just the frost that they cover. Swims, nights and players leaving move no floe.
+- The frost comes once between days, and freezes exactly the narrow cracks that were unused for two nights in a row. It never closes over a whale, or any of the bay.
 
-The rest is only tested: that no shove is refused without cause, which cracks freeze, that a covered whale comes up, the order and timing of turns, the points and the winner, the layout of new seas, the map and the messages, and that each connection plays its own pod. That a new floe or whale is put on clear water is checked at run time. test/play.py also plays whole races against a separate referee written from the rules above, and fills the server with 1,000 players.
+**The whales**
+- Every whale always has open water within two cells, whatever the shoves and the frost do.
+- A swim is allowed exactly when the rules above allow it, so none is longer than the whale's breath or crosses land. It puts the whale where it was sent. The breathing places that are worked out for a whale are exactly those it may swim to.
+- When a turn ends, each of that pod's covered whales comes up within two cells, at the place that NOTES.md gives, and no other whale moves.
+- A whale scores exactly when it surfaces in the bay, even if it came up by itself. It's then never at sea again.
+
+**The race**
+- A pod can shove, swim or end only on its turn. Until that turn ends it can't shove twice, shove after a swim, or swim a whale twice. Nothing that it does moves a rival's whale.
+- Turns go round in the order of joining, and pass over a pod that has left. The day changes, and the race ends, exactly when the rules above say.
+- A pod's score is the sum of its three whales' points. The winners are the pods with the best score of those still racing, if any of them has scored.
+- A room has at most four members, with different names. Each pod in its race belongs to just one of them, and a member's move is accepted exactly when their own pod may make it. A player's leaving takes their pod out, or clears the race if it was over.
+- In the rules of a race, no shove, swim, end of a turn or forfeit can panic.
+
+**Where the proofs stop.** They're about the rules in a race, and about which moves a room accepts. They don't cover the code around those, or show that a call ends. So these are only tested:
+- Reading a line, and passing it on under the right player's name to the right room.
+- That a room carries out the move it accepted, and ends a turn once the last whale has swum.
+- The turn clock, and the limits on connections.
+- The layout of new seas.
+- The map and the messages, including the places, shoves and scores as they're printed.
+
+It's checked at run time that a new floe or whale is put on clear water, and that no connection is in a room twice.
+
+test/play.py plays whole races against a separate referee written from the rules above, including rough ones in which whales are left under the ice and players drop out. test/fill.py fills the server with 1,000 players.
 
 ## Where things are
 

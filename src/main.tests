@@ -368,3 +368,12 @@ test "a watcher who stops reading doesn't hold up the race, and is dropped" with
     expect receive("ann") == "bob leaves.\n"
   })
 }
+
+test "a stranger who keeps joining and leaving can't put a player out of a race" with scenarios {
+  with_server(() => {
+    start_race(["ann", "bob"])
+    for _ in 0..4 { _ = send("cy", "join arctic cy\nleave\n".repeat(1000)) }
+    expect not receive("ann").ends_with("You fell too far behind. Goodbye.\n")
+    expect send("ann", "end\n").ends_with("Waiting for bob.\n")
+  })
+}

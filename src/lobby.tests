@@ -34,19 +34,21 @@ fn command_for(action: Action, who: Guest) -> Text {
   }
 }
 
+fn perform(edit lobby: Lobby, edit tx: Tx, edit clients: [ClientId], who: Guest, action: Action) {
+  if action is :reconnect {
+    lobby.disconnect(edit tx, clients[who])
+    clients[who] = lobby.connect()
+  } else {
+    request = command.parse(command_for(action, who))
+    lobby.run(edit tx, clients[who], request) catch _ {}
+  }
+}
+
 test "no order of commands panics, or leaves anything behind" (steps: List<(Guest, Action)>) {
   var lobby = Lobby { turn_limit: 0s }, tx = Tx.for_test()
   var clients = List.filled_by(5, _ => lobby.connect())
   opening: List<(Guest, Action)> = [(0, :join(true)), (1, :join(true)), (0, :start)]
-  for (who, action) in opening + steps {
-    if action is :reconnect {
-      lobby.disconnect(edit tx, clients[who])
-      clients[who] = lobby.connect()
-    } else {
-      request = command.parse(command_for(action, who))
-      lobby.run(edit tx, clients[who], request) catch _ {}
-    }
-  }
+  for (who, action) in opening + steps { perform(edit lobby, edit tx, edit clients, who, action) }
 
   for room_name in lobby.overdue_rooms(Clock.monotonic()) {
     lobby.end_overdue_turn(edit tx, room_name)
@@ -54,4 +56,30 @@ test "no order of commands panics, or leaves anything behind" (steps: List<(Gues
 
   for client in clients { lobby.disconnect(edit tx, client) }
   expect lobby.clients.is_empty() and lobby.rooms.is_empty()
+}
+
+// A racer who falls too far behind forfeits, so that mustn't be up to anyone else.
+test "whatever the others type, and however often, a racer is sent only a few screens at once" (
+  racer: Guest,
+  script: List<(Guest, Action)>,
+) {
+  var lobby = Lobby { turn_limit: 60s }, tx = Tx.for_test()
+  var clients = List.filled_by(5, _ => lobby.connect())
+  rival = Guest((racer + 1) % 5)
+  for who in [min(racer, rival), max(racer, rival)] {
+    perform(edit lobby, edit tx, edit clients, who, :join(true))
+  }
+
+  perform(edit lobby, edit tx, edit clients, racer, :start)
+  var sent = lobby.take_outbox(clients[racer]).text.size
+  loop {
+    for (who, action) in script {
+      if who != racer { perform(edit lobby, edit tx, edit clients, who, action) }
+    }
+
+    news = lobby.take_outbox(clients[racer]).text
+    sent += news.size
+    expect sent < 16 << 10
+    if news == "" { break }
+  }
 }

@@ -15,10 +15,12 @@
 6. A whale scores once, when it arrives in the far bay.
 7. No whale of mine is still under the ice when my turn is over.
 8. Each pod that's racing has one turn a day, and one that has left can't hold up the race or win it.
+9. Nothing that others type can send me news so fast that I'm dropped from my race.
 
 ## Other rules
 - Names, rooms and commands ignore case. A name or a room is 1 to 16 letters or digits, and a name is unique only in its room.
 - Anyone who knows a room's name may join it, and any member may start a race. Turns go in the order of joining.
+- A room takes 20 joins in any minute, and refuses more. Refused joins don't count.
 - Somebody who joins during a race watches it, takes one of the room's four places, and plays in the next.
 - A player who leaves or loses their connection forfeits: their whales and score are gone, and they can't rejoin that race. The others play on, even alone, and even if the leaver got every whale home that day.
 - A finished race can be looked at until the next starts or one of its players leaves.

@@ -113,7 +113,7 @@ fn Lobby.join(edit self, edit tx: Tx, client: ClientId, room_name: Name, name: N
   if @clients.at(client).room is not none { fail Refusal.in_a_room }
 
   // allow(slow-guard): a room has at most four members.
-  messages = @rooms.get_or_insert(room_name, Room()).join(client, name)
+  messages = @rooms.get_or_insert(room_name, Room()).join(client, name, Clock.monotonic())
   @clients.at_to_edit(client).room = room_name
   @deliver(edit tx, messages)
 }

@@ -348,20 +348,22 @@ test "an abandoned race runs out its twenty days, and then its clock stops" with
 
 test "a watcher who stops reading doesn't hold up the race, and is dropped" with scenarios {
   with_server(() => {
-    start_race(["ann"])
+    start_race(["ann", "cy"])
     gather("arctic", ["bob"])
 
-    // This news and the race's maps are more than bob's connection can hold unread.
-    for _ in 0..2 {
-      _ = send("cy", "join arctic cy\nleave\n".repeat(300))
-      _ = receive("ann")
+    // The race's maps are more than bob's connection can hold unread.
+    for day in 1..=20 {
+      expect send("ann", "end\n").ends_with("Waiting for cy.\n")
+      expect send("cy", "end\n").ends_with(
+        if day < 20 {
+          "Waiting for ann.\n"
+        } else {
+          "Nobody reached the bay. Type start for another.\n"
+        }
+      )
     }
 
-    for _ in 0..19 {
-      expect send("ann", "end\n").ends_with("Your turn: shove, swim or end.\n")
-    }
-
-    expect send("ann", "end\n").contains("The race is over. Nobody reached the bay.")
+    expect receive("ann").contains("The race is over. Nobody reached the bay.")
     wait(50s)
     expect receive("ann") == ""
     wait(10s)
@@ -375,5 +377,22 @@ test "a stranger who keeps joining and leaving can't put a player out of a race"
     for _ in 0..4 { _ = send("cy", "join arctic cy\nleave\n".repeat(1000)) }
     expect not receive("ann").ends_with("You fell too far behind. Goodbye.\n")
     expect send("ann", "end\n").ends_with("Waiting for bob.\n")
+  })
+}
+
+test "a room takes twenty joins a minute, not counting those it refuses or other rooms'"
+    with scenarios {
+  with_server(() => {
+    gather("arctic", ["ann"])
+    expect send("bob", "join arctic ann\n".repeat(30)).count("has that name.") == 30
+    expect send("bob", "join arctic bob\nleave\n".repeat(19)).count("bob joins.") == 19
+
+    wait(50s)
+    _ = receive("cy")
+    expect send("cy", "join arctic cy\n")
+      == "No: that room has had too many joins. Try again in a minute.\n"
+    expect send("cy", "join baffin cy\nleave\n").starts_with("cy joins.")
+    wait(10s)
+    expect send("cy", "join arctic cy\n").starts_with("cy joins. In the room: ann, cy.\n")
   })
 }

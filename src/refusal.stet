@@ -8,6 +8,7 @@ pub table Refusal   | message: Str {
   not_in_a_room     | "you aren't in a room. Type join ROOM NAME."
   room_full         | "that room is full."
   name_taken        | "somebody in that room has that name."
+  too_many_joins    | "that room has had too many joins. Try again in a minute."
   no_such_floe      | "there's no such floe."
   blocked_by_land   | "land blocks that shove, and nothing moves."
   strands_a_whale   | "that shove would leave a whale with no open water in reach."

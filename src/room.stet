@@ -1,4 +1,5 @@
 // A few players who race together. Each method returns what they should be told.
+import rate_limit { Window, WindowLimit }
 import ./command { Name, Shove, Swim }
 import ./generate { PodCount, Seed }
 import ./race { Event, Race }
@@ -8,6 +9,9 @@ import ./sea { Pod, Whale }
 
 const max_members = 4
 
+// Members hear of each join and leave, so with no limit a stranger could flood them off the server.
+const join_limit = WindowLimit { n: 20, per: 1m }
+
 pub type ClientId = distinct Int
 pub data Message { to: ClientId, text: Text }
 
@@ -15,8 +19,14 @@ pub data Message { to: ClientId, text: Text }
 data Member { client: ClientId, name: Name, pod: Pod? = none }
 
 // A finished race stays until the next starts or one of its players leaves.
-pub type Room { members: List<Member> = [], race: Race? = none, turn_began: MonotonicTime? = none }
+pub type Room {
+  members: List<Member> = [],
+  race: Race? = none,
+  turn_began: MonotonicTime? = none,
+  recent_joins: Window = Window(),
+}
   claim @members.size <= 4
+  claim @recent_joins.is_well_formed(join_limit)
 
   // No two members share a connection, a name or a pod.
   claim every at, member in @members {
@@ -38,16 +48,21 @@ pub fn Room.is_empty(self) -> Bool { @members.is_empty() }
 
 fn Room.is_racing(self) -> Bool { @race is some(game) and not game.is_over() }
 
-pub fn Room.join(edit self, client: ClientId, name: Name) -> List<Message> {
+pub fn Room.join(edit self, client: ClientId, name: Name, now: MonotonicTime) -> List<Message> {
   require @members.all(member => member.client != client)
   claim succeeds
-    == ((old @members).size < 4 and every member in old @members { member.name != name })
+    == ((old @members).size < 4
+      and every member in old @members { member.name != name }
+      and (old @recent_joins).remaining(join_limit, now) > 0)
   claim @members
     == if succeeds { old @members + [Member { client, name, pod: none }] } else { old @members }
   claim identical(@race, old @race)
 
   if @members.size >= max_members { fail Refusal.room_full }
   if @members.any(member => member.name == name) { fail Refusal.name_taken }
+  decision = @recent_joins.try_take(join_limit, now)
+  proof rate_limit.take_keeps_well_formed(old @recent_joins, @recent_joins, join_limit, now, 1)
+  if decision is :wait(_) { fail Refusal.too_many_joins }
   @members.push(Member { client, name })
 
   advice = if @is_racing() {

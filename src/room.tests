@@ -49,7 +49,7 @@ test "a pod that gets home and leaves before the day is out ends nothing, and wi
 test "a player who comes back only watches the race that they left" {
   var room = room_of([], [("@1", "a1"), ("&1", "c1")])
   _ = room.leave(ann)
-  _ = room.join(ann, "ann")
+  _ = room.join(ann, "ann", Clock.monotonic())
   _ = room.end_turn(bob)
   expect room.end_turn(ann) fails :only_watching
   expect room.look(bob, "ann") fails :no_such_player
@@ -73,7 +73,7 @@ test "a player who can neither shove nor swim is told so, and can still end the 
 test "a view marks only the whales that may still swim, and gives today's points" {
   cy = ClientId(3)
   var room = room_of([], [("@1", "a1"), ("&1", "c1"), ("&2", "e1")])
-  _ = room.join(cy, "cy")
+  _ = room.join(cy, "cy", Clock.monotonic())
   for client in [ann, bob, ann] { _ = room.end_turn(client) }
   _ = room.swim(bob, first_whale_to("c2"))
 

@@ -82,3 +82,12 @@ test "a view marks only the whales that may still swim, and gives today's points
   expect view.starts_with("\nDay 2 of 20. A whale that reaches the bay today scores 19.\n")
   expect view.count(" can reach ") == 1 and view.contains("&2 can reach ")
 }
+
+test "the result doesn't say that nobody reached the bay, when a player did and then left" {
+  var room = room_of([], [("@1", "a20"), ("&1", "c1")])
+  expect heard_by(bob, room.swim(ann, first_whale_to("a23"))).contains("@1 is in the bay!")
+  _ = room.leave(ann)
+  for _ in 1..20 { _ = room.end_turn(bob) }
+  expect heard_by(bob, room.end_turn(bob))
+    .ends_with("The race is over. Everyone who scored has left. Type start for another.\n")
+}

@@ -22,7 +22,7 @@
 - Anyone who knows a room's name may join it, and any member may start a race. Turns go in the order of joining.
 - A room takes 20 joins in any minute, and refuses more. Refused joins don't count.
 - Somebody who joins during a race watches it, takes one of the room's four places, and plays in the next.
-- A player who leaves or loses their connection forfeits: their whales and score are gone, and they can't rejoin that race. The others play on, even alone, and even if the leaver got every whale home that day.
+- A player who leaves or loses their connection forfeits: their whales and score are gone, and they can't rejoin that race. The others play on, even alone, and even if the leaver got every whale home that day. If none of them scores, nobody wins.
 - A finished race can be looked at until the next starts or one of its players leaves.
 - A whale that comes up by itself takes the place that's fewest rows and columns away, then the westernmost, then the northernmost. If that's in the bay, it scores.
 - Where whales share a cell, the map draws one of them, from the marked pod if it can. The lines below the map place them all.

@@ -62,6 +62,7 @@ fn shove_lines(game: Race) -> Text {
 
 fn outcome(game: Race, players: Players) -> Text {
   match game.leaders().map(pod => players[pod]) {
+    [] if Pod.all.any(pod => game.score(pod) > 0) => "Everyone who scored has left."
     [] => "Nobody reached the bay."
     [winner] => "{winner} wins."
     else => "{game.leaders().map(pod => players[pod]).join(" and ")} share the win."

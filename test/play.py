@@ -53,7 +53,7 @@ class Referee:
         self.whales = {face: cell for cell, face in faces.items() if face[0] in SYMBOLS}
         self.slush, self.new_ice = set(), set()
         self.scores = {symbol: 0 for symbol in SYMBOLS if self.pod(symbol)}
-        self.day = 1
+        self.day, self.has_anyone_arrived = 1, False
 
     def open_water(self, floes=None):
         return self.water.difference(self.new_ice, *(floes or self.floes).values())
@@ -104,6 +104,7 @@ class Referee:
         self.whales[whale] = to
         if to[0] >= BAY:
             del self.whales[whale]
+            self.has_anyone_arrived = True
             self.scores[whale[0]] += 21 - self.day
             news.append(f"{whale} is in the bay! {NAMES[whale[0]]} scores {21 - self.day}.")
         return news
@@ -134,7 +135,7 @@ class Referee:
         best = max(self.scores.values())
         winners = [NAMES[symbol] for symbol, score in self.scores.items() if score == best]
         if best == 0:
-            return "Nobody reached the bay."
+            return "Everyone who scored has left." if self.has_anyone_arrived else "Nobody reached the bay."
         return f"{winners[0]} wins." if len(winners) == 1 else f"{' and '.join(winners)} share the win."
 
     def night(self):

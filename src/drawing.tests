@@ -35,3 +35,18 @@ test "a mark doesn't hide that a crack is about to freeze" {
   _ = sea.freeze()
   expect draw(sea, Set.of([cell("a3")]), none).contains("a  ::| A|(:| B|~~")
 }
+
+test "a floe with a whale under each of its cells is still named" {
+  var sea = sea_of(
+    [
+      "",
+      "..A",
+      "..A",
+      "..A",
+      "..A",
+    ],
+    [("@1", "b2"), ("&1", "c2"), ("@2", "d2"), ("&2", "e2")],
+  )
+  _ = sea.shove(0, :west)
+  expect draw(sea, Set(), none).ends_with("Floe A is over b2 c2 d2 e2.\n")
+}

@@ -50,3 +50,15 @@ test "a floe with a whale under each of its cells is still named" {
   _ = sea.shove(0, :west)
   expect draw(sea, Set(), none).ends_with("Floe A is over b2 c2 d2 e2.\n")
 }
+
+test "each floe's letter is shown once, whichever of its cells have whales under them" {
+  places = ["b2", "c2", "d2", "e2", "f2", "g2"].filter(_ => each(true, false))
+  names = ["@1", "@2", "@3", "&1", "&2", "&3"]
+  var sea = sea_of(
+    ["", "..A", "..A", "..A", "..A", "..B", "..B"],
+    List.filled_by(places.size, at => (names[at], places[at])),
+  )
+  for floe in 0..2 { _ = sea.shove(floe, :west) }
+  drawn = draw(sea, Set(), none)
+  expect drawn.count("A") == 1 and drawn.count("B") == 1
+}

@@ -26,6 +26,7 @@
 - A finished race can be looked at until the next starts or one of its players leaves.
 - A whale that comes up by itself takes the place that's fewest rows and columns away, then the westernmost, then the northernmost. If that's in the bay, it scores.
 - Where whales share a cell, the map draws one of them, from the marked pod if it can. The lines below the map place them all.
+- If whales leave no room for a floe's letter, a line below the map names it and its cells.
 - A mistyped line, or one over 256 bytes, is refused and the connection stays open.
 - The server takes 1,000 connections. It drops one that's silent for an hour, that reads nothing for a minute while output waits, or that falls 64 KB behind.
 - When the server is full, a newcomer takes the place of a connection that is over five seconds old and has never typed anything.

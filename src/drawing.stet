@@ -22,6 +22,14 @@ pub fn draw(sea: Sea, marked: Set<Cell>, viewer: Pod?) -> Text {
   }
 
   lines.push(column_numbers())
+  for id, floe in sea.ice.pack.floes {
+    if label_place(sea, id) is none {
+      lines.push(
+        "Floe {floe_name(id)} is over {floe.cells.map(cell => cell.name()).sorted().join(" ")}."
+      )
+    }
+  }
+
   lines.map(line => "{line.trim_end()}\n").join("")
 }
 

@@ -157,6 +157,19 @@ pub fn Race.ways_to_shove(self, floe: FloeId) -> List<Direction> {
   })
 }
 
+// Whether the floe's chain has moved, the turn's shove is used up, and all else is the same.
+pub spec fn Race.is_after_shove(self, before: Race, nudged: FloeId, direction: Direction) -> Bool {
+  (any moved: List<FloeId> {
+    @sea.ice.pack.is_after_shove(before.sea.ice.pack, moved, nudged, direction)
+  })
+    and @sea.ice.is_crushed_from(before.sea.ice)
+    and (every whale: Whale { @is_unmoved(before, whale) })
+    and @turn == before.turn
+    and @day == before.day
+    and not @may_shove
+    and @swum.is_empty()
+}
+
 pub fn Race.shove(edit self, pod: Pod, nudged: FloeId, direction: Direction) -> Event
     fails Refusal {
   claim never panics
@@ -195,6 +208,22 @@ spec fn Race.is_unmoved(self, before: Race, whale: Whale) -> Bool {
     and @arrivals.get(whale) == before.arrivals.get(whale)
 }
 
+// Whether just this whale has moved, and the turn has passed on only if it was the last to swim.
+pub spec fn Race.is_after_swim(self, before: Race, whale: Whale, to: Cell) -> Bool {
+  @has_surfaced(whale, to, before.day)
+    and (every other: Whale { other == whale or @is_unmoved(before, other) })
+    and @has_frost_since(before)
+    and if any other, _ in before.sea.whales {
+      other.pod == whale.pod and other != whale and not before.swum.has(other)
+    } {
+      @turn == before.turn and @day == before.day and not @may_shove and every other: Whale {
+        @swum.has(other) == (other == whale or before.swum.has(other))
+      }
+    } else {
+      @is_turn_after(whale.pod, before.day) and @is_turn_fresh()
+    }
+}
+
 pub fn Race.swim(edit self, whale: Whale, to: Cell) -> List<Event> fails Refusal {
   claim never panics
   claim succeeds
@@ -230,6 +259,17 @@ spec fn Race.has_come_up(self, before: Race, whale: Whale) -> Bool {
   } else {
     @is_unmoved(before, whale)
   }
+}
+
+// Whether the pod that had the turn has come up for air, and the next turn has begun.
+pub spec fn Race.is_after_turn(self, before: Race) -> Bool {
+  pod = before.turn else return false
+  @is_turn_after(pod, before.day)
+    and @is_turn_fresh()
+    and @has_frost_since(before)
+    and every whale: Whale {
+      if whale.pod == pod { @has_come_up(before, whale) } else { @is_unmoved(before, whale) }
+    }
 }
 
 // A whale can't wait under the ice, so any that's still there comes up by itself.
@@ -312,6 +352,20 @@ fn Race.nearest_air(self, whale: Whale) -> Cell {
   from = @sea.whales[whale]
   @sea.breathing_places(whale).min_by(cell => (from.distance_to(cell), cell.column, cell.row))
     else panic("a whale has no air")
+}
+
+// Whether the other pods are where they were, and the turn has passed on only if it was `pod`'s.
+pub spec fn Race.is_after_forfeit(self, before: Race, pod: Pod) -> Bool {
+  (every whale: Whale { whale.pod == pod or @is_unmoved(before, whale) })
+    and @has_frost_since(before)
+    and if before.turn == pod {
+      @is_turn_after(pod, before.day) and @is_turn_fresh()
+    } else {
+      @turn == before.turn
+        and @day == before.day
+        and @may_shove == before.may_shove
+        and identical(@swum, before.swum)
+    }
 }
 
 // Takes a pod out of the race, whose score then doesn't count.

@@ -86,6 +86,15 @@ pub fn Room.leave(edit self, client: ClientId) -> List<Message> {
     (@race is none) == not (old self).is_racing()
   }
 
+  // A race goes on for the others, who keep their pods.
+  claim if (old self).is_racing() {
+    every member in @members { (old @members).has(member) }
+  }
+
+  claim if (old self).is_racing() and (old self).member(client).pod is some(leaving) {
+    old @race is some(before) and @race is some(after) and after.is_after_forfeit(before, leaving)
+  }
+
   Member { name, pod, .. } = @member(client)
   farewell = @tell_all("{name} leaves.\n")
   @members.retain(member => member.client != client)
@@ -167,6 +176,13 @@ pub fn Room.shove(edit self, client: ClientId, shove: Shove) -> List<Message> {
       and before.may_shove
       and before.sea.may_shove(shove.floe, shove.direction))
   claim if fails { identical(self, old self) }
+  claim if succeeds {
+    old @race is some(before)
+      and @race is some(after)
+      and after.is_after_shove(before, shove.floe, shove.direction)
+  }
+
+  claim @members == old @members
 
   pod = @pod_of(client)
   event = @game().shove(pod, shove.floe, shove.direction)
@@ -184,6 +200,14 @@ pub fn Room.swim(edit self, client: ClientId, swim: Swim) -> List<Message> {
   claim succeeds
     == ((old self).is_turn_of(client) and old @race is some(before) and is_allowed(before, swim))
   claim if fails { identical(self, old self) }
+  claim if succeeds {
+    old @race is some(before)
+      and @race is some(after)
+      and before.turn is some(pod)
+      and after.is_after_swim(before, Whale { pod, number: swim.number }, swim.to)
+  }
+
+  claim @members == old @members
 
   pod = @pod_of(client)
   if swim.pod is some(named) and named != pod { fail Refusal.no_such_whale }
@@ -203,6 +227,11 @@ pub fn Room.swim(edit self, client: ClientId, swim: Swim) -> List<Message> {
 pub fn Room.end_turn(edit self, client: ClientId) -> List<Message> {
   claim succeeds == (old self).is_turn_of(client)
   claim if fails { identical(self, old self) }
+  claim if succeeds {
+    old @race is some(before) and @race is some(after) and after.is_after_turn(before)
+  }
+
+  claim @members == old @members
 
   pod = @pod_of(client)
   events = @game().end_turn(pod)
@@ -214,6 +243,10 @@ pub fn Room.is_overdue(self, now: MonotonicTime, turn_limit: Duration) -> Bool {
 }
 
 pub fn Room.end_overdue_turn(edit self) -> List<Message> {
+  // Running out of time costs a player the rest of one turn, and nothing more.
+  claim old @race is some(before) and @race is some(after) and after.is_after_turn(before)
+  claim @members == old @members
+
   pod = @game().turn else panic("a finished race is overdue")
   events = @game().end_turn(pod) catch _ { panic("a pod couldn't end its own turn") }
   @tell_all("{@players()[pod]} is out of time.\n") + @announce(events)

@@ -91,3 +91,10 @@ test "the result doesn't say that nobody reached the bay, when a player did and 
   expect heard_by(bob, room.end_turn(bob))
     .ends_with("The race is over. Everyone who scored has left. Type start for another.\n")
 }
+
+test "a race is on the sea whose number was given" (seed: Seed) {
+  var room = Room()
+  _ = room.join(ann, "ann", Clock.monotonic())
+  expect heard_by(ann, room.start(ann, seed)).starts_with("ann starts a race on sea {seed}.\n")
+  expect room.game().sea.ice.pack.floes == generate.new_sea(seed, 1).ice.pack.floes
+}

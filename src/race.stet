@@ -81,12 +81,12 @@ spec fn Race.has_pod_at_home(self) -> Bool {
   }
 }
 
-// Whether the ice has had one night's frost if a new day has begun, and otherwise none.
+// Whether the ice is the same, but for one night's frost if a new day has begun.
 spec fn Race.has_frost_since(self, before: Race) -> Bool {
   if @day == before.day {
     identical(@sea.ice, before.sea.ice)
   } else {
-    @sea.is_after_night(before.sea.ice)
+    @sea.is_after_night(before.sea.ice) and identical(@sea.ice.pack, before.sea.ice.pack)
   }
 }
 

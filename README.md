@@ -30,7 +30,7 @@ After that shove, the north-west corner of the map is:
          |     |  +--+     |  |  +--+
     e  @2|     |()|    G   |~~|  |
 
-`~~` is open water, `::` is a crack that freezes tonight unless it's used, `//` is new ice and `##` is land. `()` and `(:` mark the breathing places that your pod can reach. Each floe has an outline and a letter. The pods are `@`, `&`, `%` and `$`, and here `@1` is under floe M.
+`~~` is open water, `::` is water that freezes tonight if it's then an unused narrow crack, `//` is new ice and `##` is land. `()` and `(:` mark the breathing places that your pod can reach. Each floe has an outline and a letter. The pods are `@`, `&`, `%` and `$`, and here `@1` is under floe M.
 
 | Command | What it does |
 |-|-|
@@ -74,13 +74,13 @@ A refused command is answered by a line that begins with `No:`, and changes noth
 - Turns go round in the order of joining, and pass over a pod that has left. The day changes, and the race ends, exactly when the rules above say.
 - A pod's score is the sum of its three whales' points. The winners are the pods with the best score of those still racing, if any of them has scored.
 - A room has at most four members, with different names. Each pod in its race belongs to just one of them, and a member's move is accepted exactly when their own pod may make it. A player's leaving takes their pod out, or clears the race if it was over.
+- A room carries out the move that it accepts, and ends the turn once the pod's last whale has swum. Running out of time ends just that turn, and a forfeit moves nobody else's whales.
 - In the rules of a race, no shove, swim, end of a turn or forfeit can panic.
 
-**Where the proofs stop.** They're about the rules in a race, and about which moves a room accepts. They don't cover the code around those, or show that a call ends. So these are only tested:
+**Where the proofs stop.** They're about the rules in a race, and about how a room applies them. They don't cover the code around those, or show that a call ends. So these are only tested:
 - Reading a line, and passing it on under the right player's name to the right room.
-- That a room carries out the move it accepted, and ends a turn once the last whale has swum.
-- The turn clock, and the limits on connections.
-- The layout of new seas.
+- When a turn's time runs out, and the limits on connections and joins.
+- The layout of new seas, and which one a race is on.
 - The map and the messages, including the places, shoves and scores as they're printed.
 
 It's checked at run time that a new floe or whale is put on clear water, and that no connection is in a room twice.

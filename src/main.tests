@@ -3,9 +3,12 @@
 import tasks
 import server/scenarios { checkpoint, close, send_sigterm, wait, write_bytes }
 
-fn with_server(scenario: fn()) {
-  scenarios.run(main, settings: ["--listen", "127.0.0.1:8090", "--turn-seconds", "60"], scenario)
+fn with_turns_of(seconds: TurnSeconds, scenario: fn()) {
+  settings: List<Text> = ["--listen", "127.0.0.1:8090", "--turn-seconds", "{seconds}"]
+  scenarios.run(main, settings: settings, scenario)
 }
+
+fn with_server(scenario: fn()) { with_turns_of(60, scenario) }
 
 // Sends text on the named connection, which stays open, and returns what arrives within a second.
 fn send(connection: Str, text: Str) -> Text {
@@ -394,5 +397,37 @@ test "a room takes twenty joins a minute, not counting those it refuses or other
     expect send("cy", "join baffin cy\nleave\n").starts_with("cy joins.")
     wait(10s)
     expect send("cy", "join arctic cy\n").starts_with("cy joins. In the room: ann, cy.\n")
+  })
+}
+
+// Each of these connections reads all the while. Returns what each was sent.
+fn listen_for(minutes: Int, names: [Str]) -> Map<Text, Text> {
+  var heard = Map<Text, Text>()
+  for _ in 0..minutes {
+    began = Clock.monotonic()
+    for name in names { heard.get_or_insert(name, "").add(receive(name)) }
+    wait(1m - (Clock.monotonic() - began))
+  }
+
+  heard
+}
+
+test "players who wait out four long turns aren't dropped, but somebody in no room is"
+    with scenarios {
+  with_turns_of(900, () => {
+    players: List<Str> = ["ann", "bob", "cy", "di"]
+    start_race(players)
+    _ = receive("idler")
+    expect listen_for(59, players + ["idler"])["idler"] == ""
+    wait(50s)
+    expect receive("idler") == ""
+    wait(10s)
+    expect receive("idler") == "You've been silent too long. Goodbye.\n"
+
+    for _, news in listen_for(10, players) {
+      expect news.contains("Day 2 of 20.") and not news.contains("Goodbye")
+    }
+
+    expect send("ann", "end\n").starts_with("ann ends the turn.\n")
   })
 }

@@ -431,3 +431,49 @@ test "players who wait out four long turns aren't dropped, but somebody in no ro
     expect send("ann", "end\n").starts_with("ann ends the turn.\n")
   })
 }
+
+test "the hour of silence stops for all in a room while its race is on, and then starts afresh"
+    with scenarios {
+  with_turns_of(120, () => {
+    unfinished_line = each("", "loo", "x".repeat(300))
+    minutes_before = each(0, 50)
+    is_abandoned = each(false, true)
+
+    gather("arctic", ["ann", "bob"])
+    _ = send("ann", unfinished_line)
+    _ = listen_for(minutes_before, ["ann", "bob"])
+    _ = send("bob", "start 1\n")
+    gather("arctic", ["watcher"])
+    _ = send("watcher", unfinished_line)
+    gather("baffin", ["elsewhere"])
+
+    // Forty turns take eighty minutes.
+    heard = listen_for(78, ["ann", "bob", "watcher", "elsewhere"])
+    for name, news in heard {
+      expect news.contains("silent too long") == (name == "elsewhere")
+    }
+
+    if is_abandoned {
+      _ = send("ann", "\nleave\n")
+      _ = send("bob", "leave\n")
+    }
+
+    while not receive("watcher").contains("The race is over.") {}
+    ended = Clock.monotonic()
+    silent: List<Str> = if is_abandoned { ["watcher"] } else { ["watcher", "ann"] }
+    _ = listen_for(30, ["ann", "bob"])
+    _ = send("bob", "\n")
+    wait(59m + 50s - (Clock.monotonic() - ended))
+    for name in silent { expect receive(name) == "" }
+    wait(10s)
+    for name in silent {
+      expect receive(name).ends_with("You've been silent too long. Goodbye.\n")
+    }
+
+    // Bob's hour counts from his last line, since that came after the race.
+    wait(29m)
+    expect not receive("bob").contains("Goodbye")
+    wait(2m)
+    expect receive("bob") == "You've been silent too long. Goodbye.\n"
+  })
+}

@@ -140,6 +140,11 @@ pub fn Lobby.tell(edit self, edit tx: Tx, client: ClientId, text: Str) {
 // Wakes a client's task when something is added to its outbox.
 pub fn output_signal(client: ClientId) -> tasks.Notify { output_added.derive(Int(client)) }
 
+// The latest time at which a race was on in the client's room.
+pub fn Lobby.last_raced(self, client: ClientId, now: MonotonicTime) -> MonotonicTime? {
+  @rooms.at(try @clients.at(client).room).last_raced(now)
+}
+
 pub fn Lobby.has_output(self, client: ClientId) -> Bool { @clients.at(client).outbox.text != "" }
 
 pub fn Lobby.take_outbox(edit self, client: ClientId) -> Outbox {

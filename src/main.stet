@@ -9,7 +9,6 @@ import server/listener
 import ./lobby { Shared }
 import ./talk
 
-// Three rivals' turns have to fit in the time that a connection may be silent.
 type TurnSeconds = Int where 1 <= it <= 900
 
 data Options is cli.Cli {

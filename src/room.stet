@@ -22,7 +22,7 @@ data Member { client: ClientId, name: Name, pod: Pod? = none }
 pub type Room {
   members: List<Member> = [],
   race: Race? = none,
-  turn_began: MonotonicTime? = none,
+  turn_began: MonotonicTime? = none,  // Once a race is over, this is when it ended.
   recent_joins: Window = Window(),
 }
   claim @members.size <= 4
@@ -47,6 +47,11 @@ pub fn Room.new() -> Room { Room {} }
 pub fn Room.is_empty(self) -> Bool { @members.is_empty() }
 
 fn Room.is_racing(self) -> Bool { @race is some(game) and not game.is_over() }
+
+// The latest time at which a race was on here.
+pub fn Room.last_raced(self, now: MonotonicTime) -> MonotonicTime? {
+  if @is_racing() { now } else { @turn_began }
+}
 
 pub fn Room.join(edit self, client: ClientId, name: Name, now: MonotonicTime) -> List<Message> {
   require @members.all(member => member.client != client)

@@ -10,11 +10,12 @@ import ./refusal { Refusal }
 import ./room { ClientId }
 
 const max_line_size = 256
+const max_silence = 1h
 const greeting: Str = "Room to Breathe, a race under pack ice. Type join ROOM NAME, or help.\n"
 
 pub const options: listener.Options = listener.Options {
   max_connections: 1000,
-  idle_timeout: 1h,  // A player may be silent through several rivals' turns.
+  idle_timeout: max_silence,
   shutdown_timeout: 4s,
   files_per_connection: 0,
   memory_per_connection: 192 << 10,
@@ -31,26 +32,54 @@ fn disconnect(client: ClientId) {
 pub fn handle_connection(edit connection: listener.Connection) {
   session = Session { client: shared_state.change(Shared, (state, _) => state.connect()) }
   connection.send(greeting)
+  var is_overlong = false  // Whether the start of the line that's arriving has been dropped.
   loop {
     outbox = shared_state.change(Shared, (state, _) => state.take_outbox(session.client))
     connection.send(outbox.text)
     if outbox.is_last { return }
 
     connection.mark_idle()  // A shutdown doesn't wait for a connection that is between commands.
-    line = connection.read_line_or(
-      max_line_size,
-      lobby.output_signal(session.client),
-      () => shared_state.read(Shared, state => state.has_output(session.client)),
-    ) catch :too_long {
-      connection.skip_line()
-      refuse(session.client, :line_too_long)
+    line = (next_line(edit connection, session.client) catch :too_long {
+      // skip_line would wait for the rest of it, and not notice a race beginning or ending.
+      connection.skip(connection.buffered().find_or_end('\n'))
+      is_overlong = true
       continue
-    }
+    }) else continue
 
-    if line is some(bytes) and not bytes.trim().is_empty() {
-      run_line(session.client, bytes) catch refusal { refuse(session.client, refusal) }
+    if replace(edit is_overlong, false) {
+      refuse(session.client, :line_too_long)
+    } else if not line.trim().is_empty() {
+      run_line(session.client, line) catch refusal { refuse(session.client, refusal) }
     }
   }
+}
+
+// The listener counts silence from the client's last input, and that count can't be restarted. So
+// it's turned off until a whole hour has passed with no race on in the client's room.
+fn next_line(edit connection: listener.Connection, client: ClientId) -> List<u8>? {
+  now = Clock.monotonic()
+  last_raced = shared_state.read(Shared, state => state.last_raced(client, now))
+  if last_raced is some(then) and now - then < max_silence {
+    connection.idle_timeout = forever
+    return tasks.limit_waits(
+      max_silence - (now - then),
+      () => read_line(edit connection, client),
+    ) catch :idle {
+      none
+    }
+  }
+
+  connection.idle_timeout = max_silence
+  read_line(edit connection, client)
+}
+
+// Returns none if there's output to send first.
+fn read_line(edit connection: listener.Connection, client: ClientId) -> List<u8>? {
+  connection.read_line_or(
+    max_line_size,
+    lobby.output_signal(client),
+    () => shared_state.read(Shared, state => state.has_output(client)),
+  )
 }
 
 fn run_line(client: ClientId, line: [u8]) fails Refusal {

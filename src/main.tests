@@ -477,3 +477,38 @@ test "the hour of silence stops for all in a room while its race is on, and then
     expect receive("bob") == "You've been silent too long. Goodbye.\n"
   })
 }
+
+test "a player who has every whale home wins, though her connection drops" with scenarios {
+  with_server(() => {
+    start_race(["ann", "bob"])
+    bring_anns_whales_home()
+    close("ann")
+    expect receive("bob") == "ann has lost the connection.\n"
+
+    ending = send("bob", "end\n")
+    expect ending.contains("ann has 38 points: all in the bay.\n")
+    expect ending.ends_with("The race is over. ann wins. Type start for another.\nann leaves.\n")
+  })
+}
+
+// Ann crosses sea 1 while Bob stays where he is. It's then his turn on the last day.
+fn bring_anns_whales_home() {
+  days: List<Str> = [
+    "shove G s, swim 1 a5, swim 3 i5, swim 2 e5",
+    "shove D e, swim 1 a9, swim 2 e9, swim 3 i9",
+    "shove D e, swim 1 d10, swim 2 f12, swim 3 i13",
+    "shove D w, swim 3 j16, swim 2 i13, swim 1 d12",
+    "shove F n, swim 3 i16, swim 2 j16, swim 1 f12",
+    "shove F e, swim 3 h19, swim 1 f15, end",
+    "swim 3 h23, swim 2 i16, swim 1 e18",
+    "shove J s, swim 1 d21, swim 2 h19",
+    "shove C n, swim 1 d24, swim 2 h23",
+  ]
+
+  for at, moves in days {
+    if at > 0 { _ = send("bob", "end\n") }
+    expect not send("ann", moves.replace(", ", "\n") + "\n").contains("No:")
+  }
+
+  expect receive("bob").ends_with("Your turn: shove, swim or end.\n")
+}

@@ -83,3 +83,27 @@ test "whatever the others type, and however often, a racer is sent only a few sc
     if news == "" { break }
   }
 }
+
+fn reply_to(edit lobby: Lobby, client: ClientId, line: Str) -> Text {
+  var tx = Tx.for_test()
+  _ = lobby.take_outbox(client)
+  lobby.run(edit tx, client, command.parse(line)) catch refusal { return "No: {refusal.message}\n" }
+  lobby.take_outbox(client).text
+}
+
+test "whoever's connection ends, and whenever, a watcher sees the same race" (
+  steps: List<(Guest, Action)>,
+  dropped: Guest,
+) {
+  var lobby = Lobby { turn_limit: 60s }, tx = Tx.for_test()
+  var clients = List.filled_by(5, _ => lobby.connect())
+  opening: List<(Guest, Action)> = [(0, :join(true)), (1, :join(true)), (0, :start)]
+  for (who, action) in opening { perform(edit lobby, edit tx, edit clients, who, action) }
+  watcher = lobby.connect()
+  _ = reply_to(edit lobby, watcher, "join arctic watcher")
+  for (who, action) in steps { perform(edit lobby, edit tx, edit clients, who, action) }
+
+  before = reply_to(edit lobby, watcher, "look")
+  lobby.disconnect(edit tx, clients[dropped])
+  if before.contains("Waiting for") { expect reply_to(edit lobby, watcher, "look") == before }
+}

@@ -17,7 +17,7 @@ data Client { outbox: Outbox = Outbox {}, room: Name? = none }
 
 pub shared port Shared = SharedState<Lobby>
 
-// A room lasts only while it has a client, so the limit on connections bounds both tables.
+// A room lasts only while it has a member, who either has a connection or is away.
 pub type Lobby {
   clients: Table<ClientId, Client> = Table(),
   rooms: Table<Name, Room> = Table(),
@@ -34,30 +34,32 @@ pub fn new(turn_limit: Duration) -> SharedState<Lobby> {
   shared_state.new(Lobby { turn_limit }, Lobby.visit_tables)
 }
 
-// Ends the turns that have taken too long, so that an absent player can't hold up a race.
+// Ends the turns and the absences that have gone on too long, so that nobody can hold up a race.
 pub fn keep_time() {
   while tasks.sleep(1s) is :woke {
     now = Clock.monotonic()
     for room_name in shared_state.read(Shared, state => state.overdue_rooms(now)) {
       tasks.isolated(
-        () => shared_state.change(Shared, (state, tx) => state.end_overdue_turn(edit tx, room_name))
+        () => shared_state.change(Shared, (state, tx) => state.run_timers(edit tx, room_name, now))
       ) catch why {
-        Log.line("couldn't end an overdue turn: {why}")
+        Log.line("couldn't run a room's timers: {why}")
       }
     }
   }
 }
 
 fn Lobby.overdue_rooms(self, now: MonotonicTime) -> List<Name> {
-  @rooms.keys_where((_, place) => place.is_overdue(now, @turn_limit))
+  @rooms.keys_where((_, place) => place.overdue_timer(now, @turn_limit) is not none)
 }
 
-// The player may have moved, or the room may have emptied, since it was found to be overdue.
-fn Lobby.end_overdue_turn(edit self, edit tx: Tx, room_name: Name) {
-  edit place = @rooms.get_to_edit(room_name) else return
-  if not place.is_overdue(Clock.monotonic(), @turn_limit) { return }
-  messages = place.end_overdue_turn()
-  @deliver(edit tx, messages)
+// A player may have moved, or the room may have emptied, since it was found to be overdue.
+fn Lobby.run_timers(edit self, edit tx: Tx, room_name: Name, now: MonotonicTime) {
+  while @rooms.get(room_name)?.overdue_timer(now, @turn_limit) is some(timer) {
+    @change_room(edit tx, room_name, place => match timer {
+      :turn => place.end_overdue_turn()
+      :absence(client) => place.leave(client)
+    })
+  }
 }
 
 pub fn Lobby.connect(edit self) -> ClientId {
@@ -68,7 +70,14 @@ pub fn Lobby.connect(edit self) -> ClientId {
 }
 
 pub fn Lobby.disconnect(edit self, edit tx: Tx, client: ClientId) {
-  if @clients.at(client).room is some(room_name) { @leave(edit tx, client, room_name) }
+  if @clients.at(client).room is some(room_name) {
+    if @rooms.at(room_name).is_racer(client) {
+      @change_room(edit tx, room_name, place => place.mark_away(client, Clock.monotonic()))
+    } else {
+      @leave(edit tx, client, room_name)
+    }
+  }
+
   @clients.remove(client)
 }
 
@@ -78,18 +87,19 @@ pub fn Lobby.run(edit self, edit tx: Tx, client: ClientId, request: Command) fai
     :quit => {
       @tell(edit tx, client, "Goodbye.\n")
       @clients.at_to_edit(client).outbox.is_last = true
+      if @clients.at(client).room is some(room_name) { @leave(edit tx, client, room_name) }
     }
     :join(room_name, name) => @join(edit tx, client, room_name, name)
     :leave => @leave(edit tx, client, @room_of(client))
     :start(chosen) => {
       seed = chosen else Seed(Random.below(generate.seed_count))
-      @act(edit tx, client, place => place.start(client, seed))
+      @change_room(edit tx, @room_of(client), place => place.start(client, seed))
     }
     :look(name) => @deliver(edit tx, @rooms.at(@room_of(client)).look(client, name))
     :preview(shove) => @deliver(edit tx, @rooms.at(@room_of(client)).preview(client, shove))
-    :shove(shove) => @act(edit tx, client, place => place.shove(client, shove))
-    :swim(swim) => @act(edit tx, client, place => place.swim(client, swim))
-    :end => @act(edit tx, client, place => place.end_turn(client))
+    :shove(shove) => @change_room(edit tx, @room_of(client), place => place.shove(client, shove))
+    :swim(swim) => @change_room(edit tx, @room_of(client), place => place.swim(client, swim))
+    :end => @change_room(edit tx, @room_of(client), place => place.end_turn(client))
   }
 }
 
@@ -97,16 +107,18 @@ fn Lobby.room_of(self, client: ClientId) -> Name {
   @clients.at(client).room else fail Refusal.not_in_a_room
 }
 
-// Changes the client's room, and delivers the news.
-fn Lobby.act(
+// Changes a room, and delivers the news. Whatever can end a race has to go through here.
+fn Lobby.change_room<E>(
   edit self,
   edit tx: Tx,
-  client: ClientId,
-  action: fn(edit Room) -> List<Message> fails Refusal,
-) {
-  room_name = @room_of(client)
-  messages = action(edit @rooms.at_to_edit(room_name))
-  @deliver(edit tx, messages)
+  room_name: Name,
+  action: fn(edit Room) -> List<Message> fails E,
+) fails E {
+  edit place = @rooms.at_to_edit(room_name)
+  news = action(edit place)
+  farewells = place.dismiss_away_if_over()
+  if place.is_empty() { @rooms.remove(room_name) }
+  @deliver(edit tx, news + farewells)
 }
 
 fn Lobby.join(edit self, edit tx: Tx, client: ClientId, room_name: Name, name: Name) {
@@ -119,10 +131,8 @@ fn Lobby.join(edit self, edit tx: Tx, client: ClientId, room_name: Name, name: N
 }
 
 fn Lobby.leave(edit self, edit tx: Tx, client: ClientId, room_name: Name) {
-  messages = @rooms.at_to_edit(room_name).leave(client)
-  if @rooms.at(room_name).is_empty() { @rooms.remove(room_name) }
+  @change_room(edit tx, room_name, place => place.leave(client))
   @clients.at_to_edit(client).room = none
-  @deliver(edit tx, messages)
 }
 
 fn Lobby.deliver(edit self, edit tx: Tx, messages: [Message]) {

@@ -11,11 +11,12 @@ test "the clock doesn't end a turn that began after it looked, or mind a room th
   client = lobby.connect()
   for line in ["join arctic ann", "start 1"] { lobby.run(edit tx, client, command.parse(line)) }
   _ = tasks.sleep(60s)
-  expect lobby.overdue_rooms(Clock.monotonic()) == ["arctic"]
+  now = Clock.monotonic()
+  expect lobby.overdue_rooms(now) == ["arctic"]
 
   lobby.run(edit tx, client, each(Command.end, :leave))
   _ = lobby.take_outbox(client)
-  lobby.end_overdue_turn(edit tx, "arctic")
+  lobby.run_timers(edit tx, "arctic", now)
   expect not lobby.has_output(client)
 }
 
@@ -44,21 +45,26 @@ fn perform(edit lobby: Lobby, edit tx: Tx, edit clients: [ClientId], who: Guest,
   }
 }
 
+fn pass_time(edit lobby: Lobby, time: Duration) {
+  var tx = Tx.for_test()
+  _ = tasks.sleep(time)
+  now = Clock.monotonic()
+  for room_name in lobby.overdue_rooms(now) { lobby.run_timers(edit tx, room_name, now) }
+}
+
 test "no order of commands panics, or leaves anything behind" (steps: List<(Guest, Action)>) {
-  var lobby = Lobby { turn_limit: 0s }, tx = Tx.for_test()
+  var lobby = Lobby { turn_limit: 60s }, tx = Tx.for_test()
   var clients = List.filled_by(5, _ => lobby.connect())
   opening: List<(Guest, Action)> = [(0, :join(true)), (1, :join(true)), (0, :start)]
   for (who, action) in opening + steps { perform(edit lobby, edit tx, edit clients, who, action) }
 
-  for room_name in lobby.overdue_rooms(Clock.monotonic()) {
-    lobby.end_overdue_turn(edit tx, room_name)
-  }
-
+  pass_time(edit lobby, 60s)
   for client in clients { lobby.disconnect(edit tx, client) }
+  pass_time(edit lobby, 60s)
   expect lobby.clients.is_empty() and lobby.rooms.is_empty()
 }
 
-// A racer who falls too far behind forfeits, so that mustn't be up to anyone else.
+// A racer who falls too far behind is disconnected, so that mustn't be up to anyone else.
 test "whatever the others type, and however often, a racer is sent only a few screens at once" (
   racer: Guest,
   script: List<(Guest, Action)>,

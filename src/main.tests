@@ -113,7 +113,7 @@ test "of five players who join at once, four get in" with scenarios {
 
 test "a shutdown says goodbye, and doesn't wait for an idle player" with scenarios {
   with_server(() => {
-    gather("arctic", ["ann"])
+    if each(false, true) { start_race(["ann"]) } else { gather("arctic", ["ann"]) }
     since = checkpoint()
     send_sigterm()
     expect since.exit_codes() == [0]
@@ -154,13 +154,13 @@ test "a race with no sea's number is on a random one" with scenarios {
   })
 }
 
-test "a latecomer watches, and a player who drops out passes the turn on" with scenarios {
+test "a latecomer watches, and a player who quits passes the turn on" with scenarios {
   with_server(() => {
     start_race(["ann", "bob"])
     expect send("cy", "join arctic cy\n").ends_with("play in the next.\n")
     expect send("cy", "look\n").contains("@3 can reach")
 
-    close("ann")
+    _ = send("ann", "quit\n")
     bobs_view = receive("bob")
     expect bobs_view.ends_with("Your turn: shove, swim or end.\n") and not bobs_view.contains("@2")
     expect receive("cy").ends_with("Waiting for bob.\n")
@@ -306,7 +306,7 @@ test "nothing but a new turn restarts the clock" with scenarios {
     wait(40s)
     _ = send("ann", "look\ntry m w\nshove d n\nshove m w\nswim 1 c3\n")
     _ = send("di", "join arctic di\nleave\n")
-    close("cy")
+    _ = send("cy", "quit\n")
     expect receive("bob").ends_with("cy leaves.\n")
     wait(20s)
     expect receive("bob").starts_with("ann is out of time.\n")
@@ -314,7 +314,7 @@ test "nothing but a new turn restarts the clock" with scenarios {
     // When the player who's moving leaves, the next gets the whole time.
     wait(40s)
     _ = receive("ann")
-    close("bob")
+    _ = send("bob", "quit\n")
     expect receive("ann").ends_with("Your turn: shove, swim or end.\n")
     wait(50s)
     expect receive("ann") == ""
@@ -511,4 +511,61 @@ fn bring_anns_whales_home() {
   }
 
   expect receive("bob").ends_with("Your turn: shove, swim or end.\n")
+}
+
+// Waits until this long after `start`.
+fn wait_until(start: MonotonicTime, time: Duration) { wait(time - (Clock.monotonic() - start)) }
+
+test "a player who's away loses her turn as usual, and forfeits after the length of a turn"
+    with scenarios {
+  with_server(() => {
+    gather("arctic", ["ann", "bob"])
+    start = Clock.monotonic()
+    _ = send("ann", "start 1\n")
+    wait_until(start, 20s)
+    close("ann")
+    expect receive("bob").ends_with("Waiting for ann.\nann has lost the connection.\n")
+
+    wait_until(start, 58s)
+    expect receive("bob") == ""
+    wait_until(start, 61s)
+    news = receive("bob")
+    expect news.starts_with("ann is out of time.\n") and news.ends_with("shove, swim or end.\n")
+
+    wait_until(start, 78s)
+    expect receive("bob") == ""
+    wait_until(start, 81s)
+    expect receive("bob") == "ann leaves.\n"
+    expect send("bob", "end\n").ends_with("Your turn: shove, swim or end.\n")
+  })
+}
+
+test "however a race ends, a player who's away counts in its result, and then leaves"
+    with scenarios {
+  with_server(() => {
+    start_race(["ann", "bob"])
+    bring_anns_whales_home()
+    gather("arctic", ["cy"])
+    close("ann")
+    match each("end", "leave", "quit", "wait") {
+      "wait" => wait(61s)
+      line => _ = send("bob", "{line}\n")
+    }
+
+    expect receive("cy").ends_with("ann wins. Type start for another.\nann leaves.\n")
+    expect send("new", "join arctic ann\n").contains("ann joins.")
+  })
+}
+
+test "a player who's away keeps her name and her place" with scenarios {
+  with_server(() => {
+    start_race(["ann"])
+    close("ann")
+    expect send("other", "join arctic ann\n").ends_with("has that name.\n")
+    gather("arctic", ["bob", "cy", "di"])
+    expect send("other", "join arctic ed\n") == "No: that room is full.\n"
+
+    close("di")
+    expect receive("bob") == "di leaves.\n"
+  })
 }

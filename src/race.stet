@@ -58,6 +58,9 @@ pub fn Race.new(take start: Sea) -> Race {
 
 pub fn Race.is_over(self) -> Bool { @turn is none }
 
+// Whether all of a racing pod's whales are in the bay.
+pub fn Race.is_home(self, pod: Pod) -> Bool { @sea.whales_of(pod).is_empty() }
+
 spec fn Race.is_turn_fresh(self) -> Bool { @may_shove and @swum.is_empty() }
 
 // Whether the turn is the one that follows `pod`'s on `day`. That's the next pod's if there is one,
@@ -419,5 +422,5 @@ fn Race.pass_turn(edit self, pod: Pod) -> List<Event> {
 fn Race.is_final_day(self) -> Bool {
   claim result == (@day == 20 or @pods.is_empty() or @has_pod_at_home())
 
-  @day == last_day or @pods.is_empty() or @pods.any(pod => @sea.whales_of(pod).is_empty())
+  @day == last_day or @pods.is_empty() or @pods.any(pod => @is_home(pod))
 }

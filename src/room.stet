@@ -15,8 +15,15 @@ const join_limit = WindowLimit { n: 20, per: 1m }
 pub type ClientId = distinct Int
 pub data Message { to: ClientId, text: Text }
 
-// A member who joined after the race began has no pod, and watches.
-data Member { client: ClientId, name: Name, pod: Pod? = none }
+// What can run out of time: the turn, or the wait for a player who's away.
+pub type Timer = turn | absence(ClientId)
+
+data Member {
+  client: ClientId,  // For a player who's away, this is the connection that they lost.
+  name: Name,
+  pod: Pod? = none,  // A member who joined after the race began has no pod, and watches.
+  away_since: MonotonicTime? = none,
+}
 
 // A finished race stays until the next starts or one of its players leaves.
 pub type Room {
@@ -41,6 +48,8 @@ pub type Room {
 spec fn Member.is_apart_from(self, other: Member) -> Bool {
   @client != other.client and @name != other.name and (@pod is none or @pod != other.pod)
 }
+
+fn Member.is_away(self) -> Bool { @away_since is not none }
 
 pub fn Room.new() -> Room { Room {} }
 
@@ -112,6 +121,26 @@ pub fn Room.leave(edit self, client: ClientId) -> List<Message> {
   @race = none  // Its result would name a player who's gone.
   for edit member in @members { member.pod = none }
   farewell
+}
+
+pub fn Room.is_racer(self, client: ClientId) -> Bool {
+  @is_racing() and @member(client).pod is not none
+}
+
+pub fn Room.mark_away(edit self, client: ClientId, now: MonotonicTime) -> List<Message> {
+  @member(client).away_since = now
+  @tell_all("{@member(client).name} has lost the connection.\n")
+}
+
+// Once a race is over, its result has been told, and those who are away have nothing to come back
+// to.
+pub fn Room.dismiss_away_if_over(edit self) -> List<Message> {
+  var messages = List<Message>()
+  while not @is_racing() and @members.first_where(member => member.is_away()) is some(absent) {
+    messages += @leave(absent.client)
+  }
+
+  messages
 }
 
 // The members take their turns in the order that they joined.
@@ -243,8 +272,19 @@ pub fn Room.end_turn(edit self, client: ClientId) -> List<Message> {
   @tell_all("{@member(client).name} ends the turn.\n") + @announce(events)
 }
 
-pub fn Room.is_overdue(self, now: MonotonicTime, turn_limit: Duration) -> Bool {
-  @is_racing() and @turn_began is some(began) and now - began >= turn_limit
+// Of the timers that have run out, this is the one that ran out first. The order matters, since the
+// end of a turn can bring a whale home or end the race, and either saves a player who's away.
+pub fn Room.overdue_timer(self, now: MonotonicTime, turn_limit: Duration) -> Timer? {
+  if not @is_racing() { return none }
+  var timers: List<(Timer, MonotonicTime)> = [(:turn, try @turn_began)]
+  for member in @members {
+    if member.away_since is some(since) and member.pod is some(pod) and not @game().is_home(pod) {
+      timers.push((:absence(member.client), since))
+    }
+  }
+
+  (timer, began) = try timers.min_by(each => each.1)
+  if now - began >= turn_limit { timer } else { none }
 }
 
 pub fn Room.end_overdue_turn(edit self) -> List<Message> {
@@ -272,7 +312,7 @@ fn Room.announce(edit self, events: [Event]) -> List<Message> {
 // Starts the turn's clock, and shows everyone the sea.
 fn Room.begin_turn(edit self) -> List<Message> {
   @turn_began = Clock.monotonic()
-  @members.map(member => @view(@game(), member, member.pod))
+  @present().map(member => @view(@game(), member, member.pod))
 }
 
 // With no pod to show, it shows the one whose turn it is.
@@ -286,11 +326,13 @@ fn Room.players(self) -> Players {
   Map.of_pairs(@members.filter_map(member => (try member.pod, Text(member.name))))
 }
 
-fn Room.member(self, client: ClientId) -> read Member {
+fn Room.member(self, client: ClientId) -> edit Member {
   @members.first_where(member => member.client == client)
     else panic("the client isn't in this room")
 }
 
+fn Room.present(self) -> List<Member> { @members.filter(member => not member.is_away()) }
+
 fn Room.tell_all(self, text: Str) -> List<Message> {
-  @members.map(member => Message { to: member.client, text })
+  @present().map(member => Message { to: member.client, text })
 }

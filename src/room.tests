@@ -1,3 +1,4 @@
+import tasks
 import ./pictures { cell, sea_of }
 
 const ann = ClientId(1)
@@ -97,4 +98,27 @@ test "a race is on the sea whose number was given" (seed: Seed) {
   _ = room.join(ann, "ann", Clock.monotonic())
   expect heard_by(ann, room.start(ann, seed)).starts_with("ann starts a race on sea {seed}.\n")
   expect room.game().sea.ice.pack.floes == generate.new_sea(seed, 1).ice.pack.floes
+}
+
+test "of a turn and an absence that have both run out, the one that began first ends first" {
+  var room = room_of([], [("@1", "a1"), ("&1", "c1")])
+  start = Clock.monotonic()
+  room.turn_began = start + 1ms
+  (away_after, first) = each((0ms, Timer.absence(ann)), (1ms, Timer.turn), (2ms, Timer.turn))
+  _ = room.mark_away(ann, start + away_after)
+  expect room.overdue_timer(start + 59s, 60s) is none
+  expect room.overdue_timer(start + 61s, 60s) == first
+}
+
+test "a player who's away doesn't forfeit once her whales are home, even if one came up there" {
+  var room =
+    room_of(["...................AA", "...................AA"], [("@1", "a22"), ("&1", "c1")])
+  start = Clock.monotonic()
+  room.turn_began = start
+  _ = room.shove(ann, Shove { floe: 0, direction: :east })
+  _ = room.mark_away(ann, start + 1s)
+  _ = tasks.sleep(60s)
+  expect heard_by(bob, room.end_overdue_turn()).contains("@1 is in the bay!")
+  expect room.overdue_timer(start + 119s, 60s) is none
+  expect room.overdue_timer(start + 120s, 60s) == :turn
 }

@@ -87,7 +87,7 @@ fn run_line(client: ClientId, line: [u8]) fails Refusal {
   shared_state.change(Shared, (state, tx) => state.run(edit tx, client, request))
 }
 
-// People mistype, and closing the connection would cost them their race, so it stays open.
+// People mistype, so the connection stays open.
 fn refuse(client: ClientId, refusal: Refusal) {
   shared_state.change(Shared, (state, tx) => state.tell(edit tx, client, "No: {refusal.message}\n"))
 }

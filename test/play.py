@@ -238,7 +238,7 @@ class Race:
             referee.check(player.read_reply(), symbol)
 
     def maybe_drop_out(self, mover):
-        """Now and then a player leaves or hangs up, and more often one who has scored."""
+        """Now and then a player leaves or quits, and more often one who has scored."""
         symbol = self.rng.choice(list(self.players))
         if len(self.players) == 1 or self.rng.random() > (0.5 if self.referee.scores[symbol] else 0.02):
             return
@@ -246,6 +246,9 @@ class Race:
         if self.rng.random() < 0.5:
             player.send("leave")
             player.read_until(f"{player.name} leaves.")
+        else:
+            player.send("quit")
+            player.read_until("Goodbye")
         player.close()
         for other in self.players.values():
             other.read_until(f"{player.name} leaves.")

@@ -8,6 +8,7 @@ import ./refusal { Refusal }
 import ./room { ClientId, Message, Room }
 
 const max_outbox_size = 64 << 10  // A client that falls further behind than this is disconnected.
+const max_away = 1000
 const output_added = tasks.Notify.new()
 
 // If `is_last` is set, the connection ends once `text` has been sent.
@@ -17,7 +18,7 @@ data Client { outbox: Outbox = Outbox {}, room: Name? = none }
 
 pub shared port Shared = SharedState<Lobby>
 
-// A room lasts only while it has a member, who either has a connection or is away.
+// A room lasts only while it has a member, who has a connection or is away, and both are limited.
 pub type Lobby {
   clients: Table<ClientId, Client> = Table(),
   rooms: Table<Name, Room> = Table(),
@@ -71,7 +72,7 @@ pub fn Lobby.connect(edit self) -> ClientId {
 
 pub fn Lobby.disconnect(edit self, edit tx: Tx, client: ClientId) {
   if @clients.at(client).room is some(room_name) {
-    if @rooms.at(room_name).is_racer(client) {
+    if @rooms.at(room_name).is_racer(client) and @away_count() < max_away {
       @change_room(edit tx, room_name, place => place.mark_away(client, Clock.monotonic()))
     } else {
       @leave(edit tx, client, room_name)
@@ -79,6 +80,12 @@ pub fn Lobby.disconnect(edit self, edit tx: Tx, client: ClientId) {
   }
 
   @clients.remove(client)
+}
+
+fn Lobby.away_count(self) -> Int {
+  var count = 0
+  @rooms.each((_, place) => { count += place.away_count() })
+  count
 }
 
 pub fn Lobby.run(edit self, edit tx: Tx, client: ClientId, request: Command) fails Refusal {

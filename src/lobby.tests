@@ -113,3 +113,36 @@ test "whoever's connection ends, and whenever, a watcher sees the same race" (
   lobby.disconnect(edit tx, clients[dropped])
   if before.contains("Waiting for") { expect reply_to(edit lobby, watcher, "look") == before }
 }
+
+// Starts a race of four in a new room, and returns its players.
+fn start_four(edit lobby: Lobby, room_name: Str) -> List<ClientId> {
+  players = List.filled_by(4, _ => lobby.connect())
+  for at, player in players { _ = reply_to(edit lobby, player, "join {room_name} p{at}") }
+  _ = reply_to(edit lobby, players[0], "start 1")
+  players
+}
+
+// Ends a connection, and returns what another hears of it.
+fn news_of_drop(edit lobby: Lobby, dropped: ClientId, hearer: ClientId) -> Text {
+  var tx = Tx.for_test()
+  _ = lobby.take_outbox(hearer)
+  lobby.disconnect(edit tx, dropped)
+  lobby.take_outbox(hearer).text
+}
+
+test "a thousand players may be away, and the next forfeits at once" {
+  var lobby = Lobby { turn_limit: 60s }, tx = Tx.for_test()
+  for i in 0..250 {
+    for at, player in start_four(edit lobby, "room{i}") {
+      if (i, at) != (0, 0) { lobby.disconnect(edit tx, player) }
+    }
+  }
+
+  players = start_four(edit lobby, "arctic")
+  expect news_of_drop(edit lobby, players[1], players[0]) == "p1 has lost the connection.\n"
+  expect news_of_drop(edit lobby, players[2], players[0]) == "p2 leaves.\n"
+
+  // Those who have forfeited no longer count.
+  pass_time(edit lobby, 60s)
+  expect news_of_drop(edit lobby, players[3], players[0]) == "p3 has lost the connection.\n"
+}

@@ -127,6 +127,8 @@ pub fn Room.is_racer(self, client: ClientId) -> Bool {
   @is_racing() and @member(client).pod is not none
 }
 
+pub fn Room.away_count(self) -> Int { @members.count(member => member.is_away()) }
+
 pub fn Room.mark_away(edit self, client: ClientId, now: MonotonicTime) -> List<Message> {
   @member(client).away_since = now
   @tell_all("{@member(client).name} has lost the connection.\n")

@@ -21,6 +21,7 @@ pub type Command =
   | help
   | quit
   | join(room: Name, name: Name)
+  | resume(room: Text, key: Text)
   | leave
   | start(Seed?)
   | look(Name?)
@@ -39,6 +40,7 @@ pub const help_text: Str = """
   - A crack one cell wide freezes after two nights unused. Floes crush new ice.
   Commands:
     join ROOM NAME   enter a room, which is made if it's new
+    resume ROOM KEY  get back into your race, with the key given as it started
     start [SEA]      race everyone in the room, on a random sea or a numbered one
     look [NAME]      show the map, and where your pod or a rival's can breathe
     shove FLOE WAY   as in shove K east, or shove k e
@@ -57,6 +59,8 @@ pub fn parse(line: [u8]) -> Command fails Refusal {
     ["help"] => :help
     ["quit"] => :quit
     ["join", room, name] => :join(parse_name(room), parse_name(name))
+    ["resume", room, key] => :resume(room, key)
+    ["resume", ..] => fail Refusal.bad_resume
     ["leave"] => :leave
     ["start"] => :start(none)
     ["start", seed] => :start(some(parse_seed(seed) else fail Refusal.bad_seed))
@@ -98,6 +102,8 @@ expect parse("join arctic") fails :unknown_command
 expect parse("join arctic a\u{1b}[2J") fails :bad_name
 expect parse("join a abcdefghijklmnop") == :join("a", "abcdefghijklmnop")
 expect parse("join arctic abcdefghijklmnopq") fails :bad_name
+expect parse("Resume Arctic AB12") == :resume("arctic", "ab12")
+expect parse(each("resume", "resume arctic", "resume arctic a b")) fails :bad_resume
 expect parse("start 999999") == :start(999_999)
 expect parse(each("start 1000000", "start -1", "start now")) fails :bad_seed
 expect parse(each("shove C west", "shove c w")) == :shove(Shove { floe: 2, direction: :west })
@@ -109,7 +115,9 @@ expect parse(each("swim 1", "swim 0 a1", "swim 4 a1", "swim @ a1", "swim 1 k1"))
 expect parse([0xff]) fails :unknown_command
 
 test "no line makes the parser panic" (verb: Size, first: Text, second: Text) {
-  _ = parse("{["join", "start", "look", "shove", "swim"][verb % 5]} {first} {second}") catch _ {
+  _ = parse(
+    "{["join", "start", "look", "shove", "swim", "resume"][verb % 6]} {first} {second}"
+  ) catch _ {
     :help
   }
 }

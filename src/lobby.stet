@@ -89,14 +89,17 @@ fn Lobby.away_count(self) -> Int {
 }
 
 pub fn Lobby.run(edit self, edit tx: Tx, client: ClientId, request: Command) fails Refusal {
+  // A line can arrive just as its connection is told goodbye, and mustn't take a pod back.
+  if @clients.at(client).outbox.is_last { return }
+
   match request {
     :help => @tell(edit tx, client, command.help_text)
     :quit => {
-      @tell(edit tx, client, "Goodbye.\n")
-      @clients.at_to_edit(client).outbox.is_last = true
+      @tell_last(edit tx, client, "Goodbye.\n")
       if @clients.at(client).room is some(room_name) { @leave(edit tx, client, room_name) }
     }
     :join(room_name, name) => @join(edit tx, client, room_name, name)
+    :resume(room, key) => @resume(edit tx, client, room, key)
     :leave => @leave(edit tx, client, @room_of(client))
     :start(chosen) => {
       seed = chosen else Seed(Random.below(generate.seed_count))
@@ -132,7 +135,21 @@ fn Lobby.join(edit self, edit tx: Tx, client: ClientId, room_name: Name, name: N
   if @clients.at(client).room is not none { fail Refusal.in_a_room }
 
   // allow(slow-guard): a room has at most four members.
-  messages = @rooms.get_or_insert(room_name, Room()).join(client, name, Clock.monotonic())
+  messages = @rooms.get_or_insert(room_name, Room(room_name)).join(client, name, Clock.monotonic())
+  @clients.at_to_edit(client).room = room_name
+  @deliver(edit tx, messages)
+}
+
+fn Lobby.resume(edit self, edit tx: Tx, client: ClientId, room: Str, key: Str) {
+  if @clients.at(client).room is not none { fail Refusal.in_a_room }
+  room_name = Name.of(room) else fail Refusal.wrong_key
+  edit place = @rooms.get_to_edit(room_name) else fail Refusal.wrong_key
+  (replaced, messages) = place.resume(client, key)
+  if replaced is some(previous) {
+    @clients.at_to_edit(previous).room = none
+    @tell_last(edit tx, previous, "You've resumed elsewhere. Goodbye.\n")
+  }
+
   @clients.at_to_edit(client).room = room_name
   @deliver(edit tx, messages)
 }
@@ -152,6 +169,11 @@ pub fn Lobby.tell(edit self, edit tx: Tx, client: ClientId, text: Str) {
   outbox.is_last = outbox.text.size + text.size > max_outbox_size
   outbox.text.add(if outbox.is_last { "You fell too far behind. Goodbye.\n" } else { text })
   tx.wake_all(output_signal(client))
+}
+
+fn Lobby.tell_last(edit self, edit tx: Tx, client: ClientId, text: Str) {
+  @tell(edit tx, client, text)
+  @clients.at_to_edit(client).outbox.is_last = true
 }
 
 // Wakes a client's task when something is added to its outbox.

@@ -146,3 +146,23 @@ test "a thousand players may be away, and the next forfeits at once" {
   pass_time(edit lobby, 60s)
   expect news_of_drop(edit lobby, players[3], players[0]) == "p3 has lost the connection.\n"
 }
+
+test "a connection that has been replaced can't act on a line that was already on its way" {
+  var lobby = Lobby { turn_limit: 60s }, tx = Tx.for_test()
+  first = lobby.connect()
+  second = lobby.connect()
+  _ = reply_to(edit lobby, first, "join arctic ann")
+  resume = resume_line_in(reply_to(edit lobby, first, "start 1")) else panic("no key was given")
+  view = reply_to(edit lobby, first, "look")
+  expect reply_to(edit lobby, second, resume) == "ann is back.\n{view}"
+
+  lobby.run(edit tx, first, command.parse(each(resume, "end", "leave", "quit")))
+  lobby.disconnect(edit tx, first)
+  expect not lobby.has_output(second)
+  expect reply_to(edit lobby, second, "look") == view
+}
+
+fn resume_line_in(news: Str) -> Text? {
+  (_, rest) = news.cut_text("If you lose your connection, type: ")
+  (try rest).lines()[0]
+}

@@ -23,11 +23,20 @@ fn gather(room: Str, names: [Str]) {
   for name in names { _ = receive(name) }
 }
 
-fn start_race(names: [Str]) {
+fn start_race(names: [Str]) { _ = start_race_for_keys(names) }
+
+// Returns each player's key.
+fn start_race_for_keys(names: [Str]) -> List<Text> {
   gather("arctic", names)
-  _ = send(names[0], "start 1\n")
-  for name in names { _ = receive(name) }
+  names.map(name => key_in(send(name, if name == names[0] { "start 1\n" } else { "" })))
 }
+
+fn key_in(news: Str) -> Text {
+  (_, rest) = news.cut_text("If you lose your connection, type: resume arctic ")
+  (rest else panic("no key was given")).lines()[0]
+}
+
+const wrong_key: Str = "No: that key doesn't fit a race in that room.\n"
 
 test "a room hears who joins and leaves, and other rooms don't" with scenarios {
   with_server(() => {
@@ -60,7 +69,7 @@ test "a mistyped, blank or overlong line doesn't end the connection, but quit do
     _ = receive("ann")
     expect send("ann", "dive\n \n{"x".repeat(5000)}\n")
       == "No: that isn't a command. Type help.\nNo: that line is too long.\n"
-    expect send("ann", "help\n").contains("join ROOM NAME")
+    expect send("ann", "help\n").contains(each("join ROOM NAME", "resume ROOM KEY"))
 
     reply = write_bytes("ann", "quit\nhelp\n", 1s)
     expect reply.bytes() == "Goodbye.\n"
@@ -130,7 +139,9 @@ test "a race starts for the whole room, and each player sees where their own pod
     expect send("ann", "look\n") == "No: no race is on. Type start.\n"
 
     bobs_view = send("bob", "start 1\n")
-    expect bobs_view.starts_with("bob starts a race on sea 1.\n\nDay 1 of 20.")
+    expect bobs_view.starts_with(
+      "bob starts a race on sea 1.\nIf you lose your connection, type: resume arctic {key_in(bobs_view)}\n\nDay 1 of 20."
+    )
     expect bobs_view.contains("&3 can reach i6 h5 i5 j5 ")
       and not bobs_view.contains("@3 can reach")
     expect bobs_view.ends_with("Waiting for ann.\n")
@@ -521,7 +532,7 @@ test "a player who's away loses her turn as usual, and forfeits after the length
   with_server(() => {
     gather("arctic", ["ann", "bob"])
     start = Clock.monotonic()
-    _ = send("ann", "start 1\n")
+    key = key_in(send("ann", "start 1\n"))
     wait_until(start, 20s)
     close("ann")
     expect receive("bob").ends_with("Waiting for ann.\nann has lost the connection.\n")
@@ -536,6 +547,7 @@ test "a player who's away loses her turn as usual, and forfeits after the length
     expect receive("bob") == ""
     wait_until(start, 81s)
     expect receive("bob") == "ann leaves.\n"
+    expect send("ann", "resume arctic {key}\n").ends_with(wrong_key)
     expect send("bob", "end\n").ends_with("Your turn: shove, swim or end.\n")
   })
 }
@@ -567,5 +579,113 @@ test "a player who's away keeps her name and her place" with scenarios {
 
     close("di")
     expect receive("bob") == "di leaves.\n"
+  })
+}
+
+test "a half-played turn goes on where it was, with the time that's left" with scenarios {
+  with_server(() => {
+    gather("arctic", ["ann", "bob"])
+    start = Clock.monotonic()
+    key = key_in(send("ann", "start 1\n"))
+    _ = send("ann", "shove G s\nswim 1 a5\n")
+    view = send("ann", "look\n")
+    close("ann")
+    wait_until(start, 30s)
+    for name in ["ann", "bob"] { _ = receive(name) }
+
+    expect send("ann", "join arctic ann\n") == "No: somebody in that room has that name.\n"
+    expect send("ann", "resume arctic {key.upper_ascii()}\n") == "ann is back.\n{view}"
+    expect view.ends_with("Your turn: swim or end.\n")
+    expect receive("bob") == "ann is back.\n"
+    expect send("ann", "shove D e\n") == "No: you get one shove a turn, before you swim.\n"
+    expect send("ann", "swim 1 a4\n") == "No: that whale has swum this turn.\n"
+    expect send("ann", "swim 2 e5\n").starts_with("@2 swims from e1 to e5.\n")
+
+    wait_until(start, 58s)
+    expect receive("ann") == ""
+    wait_until(start, 61s)
+    expect receive("ann").starts_with("ann is out of time.\n")
+  })
+}
+
+test "resuming closes a connection that's still open, which costs the player nothing"
+    with scenarios {
+  with_server(() => {
+    gather("arctic", ["ann", "bob"])
+    key = key_in(send("ann", "start 1\n"))
+    var bobs_news = receive("bob")
+    _ = send("ann", each("", "swi", "x".repeat(300)))
+
+    expect send("second", "resume arctic {key}\n").contains("\nann is back.\n\nDay 1 of 20.")
+    farewell = write_bytes("ann", "", 1s)
+    expect farewell.bytes() == "You've resumed elsewhere. Goodbye.\n" and farewell.is_closed()
+    expect receive("bob") == "ann is back.\n"
+
+    expect send("second", "shove G s\n").starts_with("ann shoves G south")
+    wait(2m + 5s)
+    expect send("second", "end\n").contains("ann ends the turn.\n")
+    bobs_news.add(receive("bob"))
+    expect not bobs_news.contains(key) and not bobs_news.contains("ann has lost")
+  })
+}
+
+test "a key fits only its own room, and a room that's out of joins still takes it" with scenarios {
+  with_server(() => {
+    key = start_race_for_keys(["ann", "bob"])[0]
+    _ = send("di", "join baffin ann\nstart 1\n")
+    expect send("cy", "join arctic cy\nleave\n".repeat(20)).contains("too many joins")
+    close("ann")
+    _ = receive("ann")
+
+    for room in ["baffin", "nowhere", "not-a-name"] {
+      expect send("ann", "resume {room} {key}\n") == wrong_key
+    }
+
+    for guess in ["abcde12345", key[..9], "{key}0", "?"] {
+      expect send("ann", "resume arctic {guess}\n") == wrong_key
+    }
+
+    expect send("ann", "resume {key}\n") == "No: name a room and your key, as in resume ROOM KEY.\n"
+    expect send("di", "resume arctic {key}\n")
+      == "No: you're in a room already. Type leave first.\n"
+    expect send("ann", "resume arctic {key}\n").starts_with("ann is back.\n")
+  })
+}
+
+test "a lone racer finds the same map, and her key works until she gives up" with scenarios {
+  with_server(() => {
+    key = start_race_for_keys(["ann"])[0]
+    view = send("ann", "look\n")
+    close("ann")
+    wait(30s)
+    expect send("ann", "resume arctic {key}\n").ends_with("ann is back.\n{view}")
+
+    _ = send("ann", each("quit\n", "leave\n"))
+    expect send("other", "resume arctic {key}\n").ends_with(wrong_key)
+  })
+}
+
+test "a key is new for each player and race, and stops working when its race ends" with scenarios {
+  with_server(() => {
+    keys = start_race_for_keys(["ann", "bob"])
+    _ = listen_for(41, ["ann", "bob"])
+    expect send("other", "resume arctic {keys[0]}\n").ends_with(wrong_key)
+
+    next_keys = [key_in(send("ann", "start 1\n")), key_in(receive("bob"))]
+    expect Set.of(keys + next_keys).size == 4
+    expect send("other", "resume arctic {keys[0]}\n") == wrong_key
+    expect send("other", "resume arctic {next_keys[1]}\n").starts_with("bob is back.\n")
+  })
+}
+
+test "when three connections give a key at once, just one is left playing" with scenarios {
+  with_server(() => {
+    key = start_race_for_keys(["ann", "bob"])[0]
+    if each(false, true) { close("ann") }
+    _ = simulate(only: [], () => tasks.map_index(3, i => send("new{i}", "resume arctic {key}\n")))
+    for name in ["ann", "new0", "new1", "new2"] { _ = receive(name) }
+    expect receive("bob").ends_with("ann is back.\n".repeat(3))
+    expect ["ann", "new0", "new1", "new2"].count(name => send(name, "look\n").contains("Your turn"))
+      == 1
   })
 }

@@ -9,6 +9,8 @@ pub table Refusal   | message: Str {
   room_full         | "that room is full."
   name_taken        | "somebody in that room has that name."
   too_many_joins    | "that room has had too many joins. Try again in a minute."
+  bad_resume        | "name a room and your key, as in resume ROOM KEY."
+  wrong_key         | "that key doesn't fit a race in that room."
   no_such_floe      | "there's no such floe."
   blocked_by_land   | "land blocks that shove, and nothing moves."
   strands_a_whale   | "that shove would leave a whale with no open water in reach."

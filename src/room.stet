@@ -5,6 +5,7 @@ import ./generate { PodCount, Seed }
 import ./race { Event, Race }
 import ./refusal { Refusal }
 import ./report { Players }
+import ./resume_key { ResumeKey }
 import ./sea { Pod, Whale }
 
 const max_members = 4
@@ -21,12 +22,14 @@ pub type Timer = turn | absence(ClientId)
 data Member {
   client: ClientId,  // For a player who's away, this is the connection that they lost.
   name: Name,
-  pod: Pod? = none,  // A member who joined after the race began has no pod, and watches.
+  pod: Pod? = none,        // A member who joined after the race began has no pod, and watches.
+  key: ResumeKey? = none,  // This comes and goes with the pod.
   away_since: MonotonicTime? = none,
 }
 
 // A finished race stays until the next starts or one of its players leaves.
 pub type Room {
+  name: Name,
   members: List<Member> = [],
   race: Race? = none,
   turn_began: MonotonicTime? = none,  // Once a race is over, this is when it ended.
@@ -51,7 +54,9 @@ spec fn Member.is_apart_from(self, other: Member) -> Bool {
 
 fn Member.is_away(self) -> Bool { @away_since is not none }
 
-pub fn Room.new() -> Room { Room {} }
+fn Member.has_key(self, typed: Str) -> Bool { @key is some(key) and key.fits(typed) }
+
+pub fn Room.new(name: Name) -> Room { Room { name } }
 
 pub fn Room.is_empty(self) -> Bool { @members.is_empty() }
 
@@ -119,7 +124,11 @@ pub fn Room.leave(edit self, client: ClientId) -> List<Message> {
   }
 
   @race = none  // Its result would name a player who's gone.
-  for edit member in @members { member.pod = none }
+  for edit member in @members {
+    member.pod = none
+    member.key = none
+  }
+
   farewell
 }
 
@@ -132,6 +141,20 @@ pub fn Room.away_count(self) -> Int { @members.count(member => member.is_away())
 pub fn Room.mark_away(edit self, client: ClientId, now: MonotonicTime) -> List<Message> {
   @member(client).away_since = now
   @tell_all("{@member(client).name} has lost the connection.\n")
+}
+
+// Gives the client the place of the player whose key this is. If that player wasn't away, it also
+// returns the connection that they had.
+pub fn Room.resume(edit self, client: ClientId, key: Str) -> (ClientId?, List<Message>) {
+  require @members.all(member => member.client != client)
+
+  if not @is_racing() { fail Refusal.wrong_key }
+  edit player = @members.first_where(member => member.has_key(key)) else fail Refusal.wrong_key
+  replaced = if player.is_away() { none } else { some(player.client) }
+  player.client = client
+  player.away_since = none
+  returned = @member(client)
+  (replaced, @tell_all("{returned.name} is back.\n") + [@view(@game(), returned, returned.pod)])
 }
 
 // Once a race is over, its result has been told, and those who are away have nothing to come back
@@ -160,7 +183,14 @@ pub fn Room.start(edit self, client: ClientId, seed: Seed) -> List<Message> {
   }
 
   if @is_racing() { fail Refusal.race_is_on }
-  for at in 0..@members.size { @members[at].pod = Pod.all[at] }
+  var instructions = List<Message>()
+  for at in 0..@members.size {
+    key = ResumeKey()
+    instructions.push(Message { to: @members[at].client, text: key.instructions(@name) })
+    @members[at].pod = Pod.all[at]
+    @members[at].key = key
+  }
+
   prove every pod: Pod {
     if Int(pod) < @members.size { @members[Int(pod)].pod == pod }
   }
@@ -171,7 +201,7 @@ pub fn Room.start(edit self, client: ClientId, seed: Seed) -> List<Message> {
   }
 
   @race = Race(start)
-  @tell_all("{@member(client).name} starts a race on sea {seed}.\n") + @begin_turn()
+  @tell_all("{@member(client).name} starts a race on sea {seed}.\n") + instructions + @begin_turn()
 }
 
 // Marks where the named player's pod can go, or by default the client's own.

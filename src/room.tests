@@ -11,7 +11,7 @@ fn room_of(picture: [Str], whales: [(Str, Str)]) -> Room {
     Member { client: bob, name: "bob", pod: :second },
   ]
 
-  Room { members, race: Race(sea_of(picture, whales)) }
+  Room { name: "arctic", members, race: Race(sea_of(picture, whales)) }
 }
 
 fn heard_by(client: ClientId, messages: [Message]) -> Text {
@@ -94,7 +94,7 @@ test "the result doesn't say that nobody reached the bay, when a player did and 
 }
 
 test "a race is on the sea whose number was given" (seed: Seed) {
-  var room = Room()
+  var room = Room("arctic")
   _ = room.join(ann, "ann", Clock.monotonic())
   expect heard_by(ann, room.start(ann, seed)).starts_with("ann starts a race on sea {seed}.\n")
   expect room.game().sea.ice.pack.floes == generate.new_sea(seed, 1).ice.pack.floes

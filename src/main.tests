@@ -689,3 +689,25 @@ test "when three connections give a key at once, just one is left playing" with 
       == 1
   })
 }
+
+test "a player may resume twenty times a minute, not counting refusals, rivals' or joins"
+    with scenarios {
+  with_turns_of(300, () => {
+    keys = start_race_for_keys(["ann", "bob"])
+    expect send("cy", "resume arctic abcde12345\n".repeat(30)).count(wrong_key) == 30
+    start = Clock.monotonic()
+    for i in 0..20 {
+      expect send("ann{i}", "resume arctic {keys[0]}\n").contains("ann is back.")
+    }
+
+    wait_until(start, 58s)
+    expect send("cy", "resume arctic {keys[0]}\n".repeat(30))
+      == "No: you've resumed too often. Try again in a minute.\n".repeat(30)
+    expect send("ann19", "look\n").ends_with("Your turn: shove, swim or end.\n")
+    expect send("bob2", "resume arctic {keys[1]}\n").contains("bob is back.")
+    expect send("di", "join arctic di\n").contains("di joins.")
+
+    wait_until(start, 61s)
+    expect send("cy", "resume arctic {keys[0]}\n").starts_with("ann is back.\n")
+  })
+}

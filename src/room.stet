@@ -13,6 +13,9 @@ const max_members = 4
 // Members hear of each join and leave, so with no limit a stranger could flood them off the server.
 const join_limit = WindowLimit { n: 20, per: 1m }
 
+// They hear of each resume too. This limit is each player's own, so nobody else can use it up.
+const resume_limit = WindowLimit { n: 20, per: 1m }
+
 pub type ClientId = distinct Int
 pub data Message { to: ClientId, text: Text }
 
@@ -25,6 +28,7 @@ data Member {
   pod: Pod? = none,        // A member who joined after the race began has no pod, and watches.
   key: ResumeKey? = none,  // This comes and goes with the pod.
   away_since: MonotonicTime? = none,
+  recent_resumes: Window = Window(),
 }
 
 // A finished race stays until the next starts or one of its players leaves.
@@ -145,11 +149,17 @@ pub fn Room.mark_away(edit self, client: ClientId, now: MonotonicTime) -> List<M
 
 // Gives the client the place of the player whose key this is. If that player wasn't away, it also
 // returns the connection that they had.
-pub fn Room.resume(edit self, client: ClientId, key: Str) -> (ClientId?, List<Message>) {
+pub fn Room.resume(
+  edit self,
+  client: ClientId,
+  key: Str,
+  now: MonotonicTime,
+) -> (ClientId?, List<Message>) {
   require @members.all(member => member.client != client)
 
   if not @is_racing() { fail Refusal.wrong_key }
   edit player = @members.first_where(member => member.has_key(key)) else fail Refusal.wrong_key
+  if player.recent_resumes.try_take(resume_limit, now) is :wait(_) { fail Refusal.too_many_resumes }
   replaced = if player.is_away() { none } else { some(player.client) }
   player.client = client
   player.away_since = none

@@ -20,13 +20,27 @@ test "the clock doesn't end a turn that began after it looked, or mind a room th
   expect not lobby.has_output(client)
 }
 
-type Action = join(is_arctic: Bool) | leave | reconnect | start | look | shove(u8) | swim(u8) | end
+type Action =
+  | join(is_arctic: Bool)
+  | leave
+  | reconnect
+  | resume(hangs_up_first: Bool)
+  | start
+  | look
+  | shove(u8)
+  | swim(u8)
+  | end
+
 type Guest = Int where 0 <= it < 5
 
-fn command_for(action: Action, who: Guest) -> Text {
+// A guest's latest connection, and what they were last told to type if they lose it.
+data Caller { client: ClientId, resume_line: Text = "resume arctic abcde12345" }
+
+fn Caller.line_for(self, action: Action, who: Guest) -> Text {
   match action {
     :join(is_arctic) => "join {if is_arctic { "arctic" } else { "baffin" }} p{who}"
     :leave | :reconnect => "leave"
+    :resume(_) => @resume_line
     :start => "start 1"
     :look => "look p0"
     :shove(n) => "shove {Char('a' + n / 4 % 14)} {"nesw"[n % 4..n % 4 + 1]}"
@@ -35,14 +49,23 @@ fn command_for(action: Action, who: Guest) -> Text {
   }
 }
 
-fn perform(edit lobby: Lobby, edit tx: Tx, edit clients: [ClientId], who: Guest, action: Action) {
-  if action is :reconnect {
-    lobby.disconnect(edit tx, clients[who])
-    clients[who] = lobby.connect()
-  } else {
-    request = command.parse(command_for(action, who))
-    lobby.run(edit tx, clients[who], request) catch _ {}
+fn resume_line_in(news: Str) -> Text? {
+  prefix = "If you lose your connection, type: "
+  (try news.lines().last_where(line => line.starts_with(prefix))).trim_prefix(prefix)
+}
+
+fn perform(edit lobby: Lobby, edit tx: Tx, edit callers: [Caller], who: Guest, action: Action) {
+  edit caller = callers[who]
+  previous = caller.client
+  if resume_line_in(lobby.clients.at(previous).outbox.text) is some(line) {
+    caller.resume_line = line
   }
+
+  if action is :reconnect | :resume(true) { lobby.disconnect(edit tx, previous) }
+  if action is :reconnect | :resume(_) { caller.client = lobby.connect() }
+  request = command.parse(caller.line_for(action, who))
+  lobby.run(edit tx, caller.client, request) catch _ {}
+  if action is :resume(false) { lobby.disconnect(edit tx, previous) }
 }
 
 fn pass_time(edit lobby: Lobby, time: Duration) {
@@ -54,12 +77,12 @@ fn pass_time(edit lobby: Lobby, time: Duration) {
 
 test "no order of commands panics, or leaves anything behind" (steps: List<(Guest, Action)>) {
   var lobby = Lobby { turn_limit: 60s }, tx = Tx.for_test()
-  var clients = List.filled_by(5, _ => lobby.connect())
+  var callers = List.filled_by(5, _ => Caller { client: lobby.connect() })
   opening: List<(Guest, Action)> = [(0, :join(true)), (1, :join(true)), (0, :start)]
-  for (who, action) in opening + steps { perform(edit lobby, edit tx, edit clients, who, action) }
+  for (who, action) in opening + steps { perform(edit lobby, edit tx, edit callers, who, action) }
 
   pass_time(edit lobby, 60s)
-  for client in clients { lobby.disconnect(edit tx, client) }
+  for caller in callers { lobby.disconnect(edit tx, caller.client) }
   pass_time(edit lobby, 60s)
   expect lobby.clients.is_empty() and lobby.rooms.is_empty()
 }
@@ -70,20 +93,20 @@ test "whatever the others type, and however often, a racer is sent only a few sc
   script: List<(Guest, Action)>,
 ) {
   var lobby = Lobby { turn_limit: 60s }, tx = Tx.for_test()
-  var clients = List.filled_by(5, _ => lobby.connect())
+  var callers = List.filled_by(5, _ => Caller { client: lobby.connect() })
   rival = Guest((racer + 1) % 5)
   for who in [min(racer, rival), max(racer, rival)] {
-    perform(edit lobby, edit tx, edit clients, who, :join(true))
+    perform(edit lobby, edit tx, edit callers, who, :join(true))
   }
 
-  perform(edit lobby, edit tx, edit clients, racer, :start)
-  var sent = lobby.take_outbox(clients[racer]).text.size
+  perform(edit lobby, edit tx, edit callers, racer, :start)
+  var sent = lobby.take_outbox(callers[racer].client).text.size
   loop {
     for (who, action) in script {
-      if who != racer { perform(edit lobby, edit tx, edit clients, who, action) }
+      if who != racer { perform(edit lobby, edit tx, edit callers, who, action) }
     }
 
-    news = lobby.take_outbox(clients[racer]).text
+    news = lobby.take_outbox(callers[racer].client).text
     sent += news.size
     expect sent < 16 << 10
     if news == "" { break }
@@ -102,23 +125,24 @@ test "whoever's connection ends, and whenever, a watcher sees the same race" (
   dropped: Guest,
 ) {
   var lobby = Lobby { turn_limit: 60s }, tx = Tx.for_test()
-  var clients = List.filled_by(5, _ => lobby.connect())
+  var callers = List.filled_by(5, _ => Caller { client: lobby.connect() })
   opening: List<(Guest, Action)> = [(0, :join(true)), (1, :join(true)), (0, :start)]
-  for (who, action) in opening { perform(edit lobby, edit tx, edit clients, who, action) }
+  for (who, action) in opening { perform(edit lobby, edit tx, edit callers, who, action) }
   watcher = lobby.connect()
   _ = reply_to(edit lobby, watcher, "join arctic watcher")
-  for (who, action) in steps { perform(edit lobby, edit tx, edit clients, who, action) }
+  for (who, action) in steps { perform(edit lobby, edit tx, edit callers, who, action) }
 
   before = reply_to(edit lobby, watcher, "look")
-  lobby.disconnect(edit tx, clients[dropped])
+  lobby.disconnect(edit tx, callers[dropped].client)
   if before.contains("Waiting for") { expect reply_to(edit lobby, watcher, "look") == before }
 }
 
-// Starts a race of four in a new room, and returns its players.
-fn start_four(edit lobby: Lobby, room_name: Str) -> List<ClientId> {
-  players = List.filled_by(4, _ => lobby.connect())
+// Starts a race in a new room, and returns its players.
+fn start_race(edit lobby: Lobby, room_name: Str, count: Size) -> List<ClientId> {
+  players = List.filled_by(count, _ => lobby.connect())
   for at, player in players { _ = reply_to(edit lobby, player, "join {room_name} p{at}") }
-  _ = reply_to(edit lobby, players[0], "start 1")
+  var tx = Tx.for_test()
+  lobby.run(edit tx, players[0], :start(1))
   players
 }
 
@@ -133,12 +157,12 @@ fn news_of_drop(edit lobby: Lobby, dropped: ClientId, hearer: ClientId) -> Text 
 test "a thousand players may be away, and the next forfeits at once" {
   var lobby = Lobby { turn_limit: 60s }, tx = Tx.for_test()
   for i in 0..250 {
-    for at, player in start_four(edit lobby, "room{i}") {
+    for at, player in start_race(edit lobby, "room{i}", 4) {
       if (i, at) != (0, 0) { lobby.disconnect(edit tx, player) }
     }
   }
 
-  players = start_four(edit lobby, "arctic")
+  players = start_race(edit lobby, "arctic", 4)
   expect news_of_drop(edit lobby, players[1], players[0]) == "p1 has lost the connection.\n"
   expect news_of_drop(edit lobby, players[2], players[0]) == "p2 leaves.\n"
 
@@ -162,7 +186,91 @@ test "a connection that has been replaced can't act on a line that was already o
   expect reply_to(edit lobby, second, "look") == view
 }
 
-fn resume_line_in(news: Str) -> Text? {
-  (_, rest) = news.cut_text("If you lose your connection, type: ")
-  (try rest).lines()[0]
+type Seat = Int where 0 <= it < 3
+type Pause = Int where 0 <= it < 4  // in steps of 20 seconds, so that deadlines often coincide
+type Move = shove(u8) | swim(u8) | end
+type Mishap = play(Move) | hang_up | resume | guess | quit | pause(Pause)
+type Presence = connected | away(seconds: Int) | gone
+
+// Three players race in `shaky`, where they drop and resume. The same race is run in `steady`,
+// where nobody's connection ends, and a player types leave when the ticket's rules say that they
+// forfeit.
+test "a race with drops and resumes is the race without them, and keys stay private" (
+  steps: List<(Seat, Mishap)>,
+) {
+  var shaky = Lobby { turn_limit: 60s }, steady = Lobby { turn_limit: 60s }, tx = Tx.for_test()
+  var players = start_race(edit shaky, "arctic", 3)
+  twins = start_race(edit steady, "arctic", 3)
+  resume_lines = players.map(player => {
+    resume_line_in(shaky.clients.at(player).outbox.text) else panic("no key was given")
+  })
+
+  watcher = shaky.connect()
+  twin_watcher = steady.connect()
+  _ = reply_to(edit shaky, watcher, "join arctic watcher")
+  _ = reply_to(edit steady, twin_watcher, "join arctic watcher")
+  var presence = List.filled(3, Presence.connected), resumes = [0; 3]
+  for (seat, mishap) in steps {
+    match mishap {
+      :play(move) if presence[seat] is :connected => {
+        action: Action = match move {
+          :shove(n) => :shove(n)
+          :swim(n) => :swim(n)
+          :end => :end
+        }
+
+        line = Caller { client: players[seat] }.line_for(action, seat)
+        expect reply_to(edit shaky, players[seat], line) == reply_to(edit steady, twins[seat], line)
+      }
+      :hang_up if presence[seat] is :connected => {
+        shaky.disconnect(edit tx, players[seat])
+        presence[seat] = :away(0)
+      }
+      :resume if resumes[seat] < 20 => {  // The limit has a test of its own.
+        newcomer = shaky.connect()
+        reply = reply_to(edit shaky, newcomer, resume_lines[seat])
+        if presence[seat] is :gone {
+          expect reply.starts_with("No: that key doesn't fit")
+          continue
+        }
+
+        expect reply == "p{seat} is back.\n" + reply_to(edit steady, twins[seat], "look")
+        if presence[seat] is :connected { expect shaky.take_outbox(players[seat]).is_last }
+        players[seat] = newcomer
+        presence[seat] = :connected
+        resumes[seat] += 1
+      }
+      :guess => expect reply_to(edit shaky, shaky.connect(), "resume arctic p{seat}")
+        .starts_with("No: that key doesn't fit")
+      :quit if presence[seat] is :connected => {
+        _ = reply_to(edit shaky, players[seat], "quit")
+        _ = reply_to(edit steady, twins[seat], "leave")
+        presence[seat] = :gone
+      }
+      :pause(count) => for _ in 0..count {
+        pass_time(edit shaky, 20s)
+        pass_time(edit steady, 0s)
+        for at, edit state in presence {
+          :away(seconds) = state else continue
+          state = if seconds + 20 < 60 { :away(seconds + 20) } else { :gone }
+          if state is :gone { _ = reply_to(edit steady, twins[at], "leave") }
+        }
+      }
+      else => {}
+    }
+
+    shaky.clients.each((client, state) => {
+      // Only the watcher and each player's latest connection are in the room.
+      owner = players.find(client)
+      is_playing = owner is some(at) and presence[at] is :connected
+      expect (state.room is not none) == (is_playing or client == watcher)
+      for at, line in resume_lines {
+        expect owner == at or not state.outbox.text.contains(line.last_bytes(10))
+      }
+    })
+
+    view = reply_to(edit steady, twin_watcher, "look")
+    if view.contains("The race is over.") { break }
+    expect reply_to(edit shaky, watcher, "look") == view
+  }
 }

@@ -5,6 +5,7 @@ import socket
 import subprocess
 
 PORT = int(os.environ["PORT"])
+RESUME_ADVICE = "If you lose your connection, type: "
 
 
 @contextlib.contextmanager
@@ -20,7 +21,10 @@ def running_server():
 
 class Player:
     def __init__(self, name):
-        self.name = name
+        self.name, self.resume_line = name, None
+        self.connect()
+
+    def connect(self):
         self.socket = socket.create_connection(("127.0.0.1", PORT), timeout=60)
         self.lines = self.socket.makefile("r")
 
@@ -32,12 +36,26 @@ class Player:
         lines = []
         for line in self.lines:
             lines.append(line.rstrip("\n"))
+            if line.startswith(RESUME_ADVICE):
+                self.resume_line = lines[-1].removeprefix(RESUME_ADVICE)
             if line.startswith(starts):
                 return lines
         raise AssertionError(f"{self.name} was disconnected after {lines}")
 
     def read_reply(self):
         return self.read_until("Your turn", "Waiting for", "The race is over", "No:")
+
+    def hang_up(self):
+        """Closes the connection once the server has let go of it."""
+        self.socket.shutdown(socket.SHUT_WR)
+        self.lines.read()
+        self.close()
+
+    def resume(self):
+        """Returns the reply, on a new connection."""
+        self.connect()
+        self.send(self.resume_line)
+        return self.read_reply()
 
     def close(self):
         self.lines.close()

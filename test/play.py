@@ -3,7 +3,7 @@
 
 A referee, written from README.md's rules, keeps its own sea. At every turn the server's map, list
 of shoves, breathing places and scores have to agree with it. In the rough races, players shove
-floes over whales, leave their own under the ice, and drop out.
+floes over whales, leave their own under the ice, hang up and resume, and drop out.
 """
 import collections
 import random
@@ -183,6 +183,7 @@ class Race:
         self.players["@"].send(f"start {seed}")
         self.views = {symbol: player.read_reply() for symbol, player in self.players.items()}
         self.referee, self.rng, self.is_rough = Referee(self.views["@"]), random.Random(seed), is_rough
+        self.mishaps = random.Random(-seed)
 
     def play(self):
         """Returns the day on which the race ended."""
@@ -208,6 +209,7 @@ class Race:
             assert view[-1].startswith("Your turn" if each == symbol else f"Waiting for {NAMES[symbol]}."), view
         self.shove(symbol)
         if self.is_rough:
+            self.maybe_hang_up(symbol)
             self.maybe_drop_out(symbol)
         self.views = {symbol: self.swim(symbol)} if symbol in self.players else {}
         self.views |= {each: other.read_reply() for each, other in self.players.items() if each != symbol}
@@ -236,6 +238,22 @@ class Race:
             referee.move_floes(results[floe, way])
             player.send(f"shove {floe} {way}")
             referee.check(player.read_reply(), symbol)
+
+    def maybe_hang_up(self, mover):
+        """Now and then a player hangs up and resumes, which the referee doesn't need to know."""
+        symbol = self.mishaps.choice(list(self.players))
+        if self.mishaps.random() > 0.15:
+            return
+        player = self.players[symbol]
+        player.hang_up()
+        view = player.resume()
+        self.referee.check(view, symbol)
+        assert view[-1].startswith("Your turn" if symbol == mover else f"Waiting for {NAMES[mover]}."), view
+        for other in self.players.values():
+            if other is not player:
+                news = other.read_until(f"{player.name} is back.")
+                assert news[-2] == f"{player.name} has lost the connection.", news
+        seen["a player resumed on their own turn" if symbol == mover else "a player resumed on a rival's turn"] += 1
 
     def maybe_drop_out(self, mover):
         """Now and then a player leaves or quits, and more often one who has scored."""
@@ -287,7 +305,7 @@ def main():
 
         days = [Race(seed, 2 + seed % 3, is_rough=True).play() for seed in range(24, 36)]
         print("The rough races ended on days", days, dict(seen))
-        assert len(+seen) == 6, "each rare thing should happen at least once"
+        assert len(+seen) == 8, "each rare thing should happen at least once"
 
 
 main()

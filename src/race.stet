@@ -59,7 +59,11 @@ pub fn Race.new(take start: Sea) -> Race {
 pub fn Race.is_over(self) -> Bool { @turn is none }
 
 // Whether all of a racing pod's whales are in the bay.
-pub fn Race.is_home(self, pod: Pod) -> Bool { @sea.whales_of(pod).is_empty() }
+pub fn Race.is_home(self, pod: Pod) -> Bool {
+  claim result == every whale, _ in @sea.whales { whale.pod != pod }
+
+  @sea.whales_of(pod).is_empty()
+}
 
 spec fn Race.is_turn_fresh(self) -> Bool { @may_shove and @swum.is_empty() }
 

@@ -13,7 +13,11 @@ pub fn ResumeKey.new() -> ResumeKey {
 }
 
 // A key is in lower case, as a line is once it's been parsed.
-pub fn ResumeKey.fits(self, typed: Str) -> Bool { sha256.constant_time_eq(@letters, typed) }
+pub fn ResumeKey.fits(self, typed: Str) -> Bool {
+  claim result == (typed.bytes == @letters.bytes)
+
+  sha256.constant_time_eq(@letters, typed)
+}
 
 pub fn ResumeKey.instructions(self, room_name: Name) -> Text {
   "If you lose your connection, type: resume {room_name} {@letters}\n"

@@ -25,8 +25,8 @@ pub type Timer = turn | absence(ClientId)
 data Member {
   client: ClientId,  // For a player who's away, this is the connection that they lost.
   name: Name,
-  pod: Pod? = none,        // A member who joined after the race began has no pod, and watches.
-  key: ResumeKey? = none,  // This comes and goes with the pod.
+  pod: Pod? = none,  // A member who joined after the race began has no pod, and watches.
+  key: ResumeKey? = none,
   away_since: MonotonicTime? = none,
   recent_resumes: Window = Window(),
 }
@@ -41,6 +41,8 @@ pub type Room {
 }
   claim @members.size <= 4
   claim @recent_joins.is_well_formed(join_limit)
+  claim every member in @members { member.recent_resumes.is_well_formed(resume_limit) }
+  claim every member in @members { (member.key is none) == (member.pod is none) }
 
   // No two members share a connection, a name or a pod.
   claim every at, member in @members {
@@ -143,6 +145,13 @@ pub fn Room.is_racer(self, client: ClientId) -> Bool {
 pub fn Room.away_count(self) -> Int { @members.count(member => member.is_away()) }
 
 pub fn Room.mark_away(edit self, client: ClientId, now: MonotonicTime) -> List<Message> {
+  // Nothing changes but that this member is away: not the race, its clock or anyone's pod or key.
+  claim identical(self, Room { ..old self, members: @members })
+  claim @members.size == (old @members).size and every at, before in old @members {
+    @members[at]
+      == if before.client == client { Member { ..before, away_since: now } } else { before }
+  }
+
   @member(client).away_since = now
   @tell_all("{@member(client).name} has lost the connection.\n")
 }
@@ -156,10 +165,37 @@ pub fn Room.resume(
   now: MonotonicTime,
 ) -> (ClientId?, List<Message>) {
   require @members.all(member => member.client != client)
+  claim succeeds
+    == ((old self).is_racing()
+      and (old @members).first_where(member => member.has_key(key)) is some(owner)
+      and owner.recent_resumes.remaining(resume_limit, now) > 0)
+  claim identical(self, Room { ..old self, members: @members })
+
+  // Everyone keeps their pod and key, and their connection unless it was their key that was given.
+  claim @members.size == (old @members).size and every at, before in old @members {
+    after = @members[at]
+    after.name == before.name
+      and after.pod == before.pod
+      and after.key == before.key
+      and if succeeds and after.client == client {
+        before.has_key(key)
+          and not after.is_away()
+          and result.0 == if before.is_away() { none } else { some(before.client) }
+      } else {
+        after.client == before.client and after.away_since == before.away_since
+      }
+  }
+
+  claim if succeeds {
+    any member in @members { member.client == client }
+  }
 
   if not @is_racing() { fail Refusal.wrong_key }
   edit player = @members.first_where(member => member.has_key(key)) else fail Refusal.wrong_key
-  if player.recent_resumes.try_take(resume_limit, now) is :wait(_) { fail Refusal.too_many_resumes }
+  spec window = player.recent_resumes
+  decision = player.recent_resumes.try_take(resume_limit, now)
+  proof rate_limit.take_keeps_well_formed(window, player.recent_resumes, resume_limit, now, 1)
+  if decision is :wait(_) { fail Refusal.too_many_resumes }
   replaced = if player.is_away() { none } else { some(player.client) }
   player.client = client
   player.away_since = none
@@ -170,6 +206,8 @@ pub fn Room.resume(
 // Once a race is over, its result has been told, and those who are away have nothing to come back
 // to.
 pub fn Room.dismiss_away_if_over(edit self) -> List<Message> {
+  claim if (old self).is_racing() { identical(self, old self) } else { @away_count() == 0 }
+
   var messages = List<Message>()
   while not @is_racing() and @members.first_where(member => member.is_away()) is some(absent) {
     messages += @leave(absent.client)
@@ -314,12 +352,50 @@ pub fn Room.end_turn(edit self, client: ClientId) -> List<Message> {
   @tell_all("{@member(client).name} ends the turn.\n") + @announce(events)
 }
 
+spec fn Room.is_turn_overdue(self, now: MonotonicTime, turn_limit: Duration) -> Bool {
+  @is_racing() and @turn_began is some(began) and now - began >= turn_limit
+}
+
+// Whether a racer with a whale still at sea has been away for the length of a turn.
+spec fn Room.has_stayed_away(
+  self,
+  member: Member,
+  now: MonotonicTime,
+  turn_limit: Duration,
+) -> Bool {
+  @race is some(game)
+    and not game.is_over()
+    and (any whale, _ in game.sea.whales { member.pod == whale.pod })
+    and member.away_since is some(since)
+    and now - since >= turn_limit
+}
+
 // Of the timers that have run out, this is the one that ran out first. The order matters, since the
 // end of a turn can bring a whale home or end the race, and either saves a player who's away.
 pub fn Room.overdue_timer(self, now: MonotonicTime, turn_limit: Duration) -> Timer? {
+  // A player is put out only after a whole turn's absence, and never with every whale home.
+  claim if result is some(:absence(client)) {
+    any member in @members {
+      member.client == client and @has_stayed_away(member, now, turn_limit)
+    }
+  }
+
+  claim if result is some(:turn) { @is_turn_overdue(now, turn_limit) }
+  claim (result is none)
+    == (not @is_turn_overdue(now, turn_limit)
+      and every member in @members { not @has_stayed_away(member, now, turn_limit) })
+
   if not @is_racing() { return none }
-  var timers: List<(Timer, MonotonicTime)> = [(:turn, try @turn_began)]
-  for member in @members {
+  var timers: List<(Timer, MonotonicTime)> = [
+    (:turn, @turn_began else panic("a race has no clock")),
+  ]
+  for at, member in @members {
+    invariant every earlier in @members[..at] {
+      if @has_stayed_away(earlier, now, turn_limit) {
+        any each in timers { now - each.1 >= turn_limit }
+      }
+    }
+
     if member.away_since is some(since) and member.pod is some(pod) and not @game().is_home(pod) {
       timers.push((:absence(member.client), since))
     }

@@ -1,7 +1,8 @@
 # Notes
 
 ## Open questions about the spec
-None.
+- **Should a full server make room for a player who wants to resume?** Taken as no. They need one of the 1,000 connections like anyone else, and their old one holds its place until the server notices that it's dead. The alternative is a few spare connections that may only resume.
+- **Should the result of a race still be there to look at, after a player who was away has left with its end?** Taken as no, as when any of its players leaves. Everyone who's there has just been shown it. The alternative is to keep it until the next race starts.
 
 ## Rules that must always hold
 1. Floes keep their shapes, and never overlap each other or land.
@@ -28,9 +29,10 @@ None.
 - A player who types `leave` or `quit` forfeits at once: their whales and score are gone, and they can't rejoin that race. The others play on, even alone, and even if the leaver got every whale home that day. If none of them scores, nobody wins.
 - A racer whose connection ends in any other way is away, and keeps their pod, score, name and place in the room, even alone. Turns and their clock run as usual. A watcher, or a member with no race on, leaves when their connection ends.
 - A player who has been away for the length of a turn forfeits, unless all their whales are home by then. Whoever is away when a race ends counts in its result, and then leaves the room.
+- Each absence is timed from its own start. If a turn and an absence run out in the same second, the earlier comes first, and the turn if they tie.
 - At most 1,000 players are away at once, apart from the connections. Beyond that, a lost connection forfeits at once.
 - Each player is told a key as a race starts. It's ten random letters or digits, ignores case, and works until they leave or the race ends.
-- `resume` works while the player's old connection is open, and closes that one. It's refused to somebody who's in a room.
+- `resume` works while the player's old connection is open, and closes that one. It's refused to somebody who's in a room. A room or a key that's mistyped in any way is refused as one that doesn't fit.
 - A player may resume 20 times in any minute. They're counted for that player alone, apart from the room's joins, and refused ones don't count.
 - A finished race can be looked at until the next starts or one of its players leaves.
 - A whale that comes up by itself takes the place that's fewest rows and columns away, then the westernmost, then the northernmost. If that's in the bay, it scores.

@@ -35,6 +35,7 @@ After that shove, the north-west corner of the map is:
 | Command | What it does |
 |-|-|
 | `join ROOM NAME` | Enters a room, which is made if it's new |
+| `resume ROOM KEY` | Takes your place in a race again, on a new connection |
 | `start [SEA]` | Races everyone in the room, on a random sea or one numbered 0 to 999999 |
 | `look [NAME]` | Shows the map, and where your pod or a rival's can breathe |
 | `shove FLOE WAY` | Nudges a floe north, east, south or west. The first letter will do |
@@ -44,6 +45,14 @@ After that shove, the north-west corner of the map is:
 | `leave`, `quit`, `help` | Leaves the room, leaves the server, or lists the rules |
 
 A refused command is answered by a line that begins with `No:`, and changes nothing.
+
+## If you lose your connection
+
+As a race starts, each player is told a line such as `resume arctic k3x9q0m2ab`, with a key of their own. Keep it to yourself, since anyone who types it takes over your pod. It works until you leave or the race ends.
+
+If your connection drops, connect again and type that line. You carry on where you were, even in the middle of a turn. If the old connection is still open, it's closed.
+
+Turns and their clock run while you're away. After the length of a turn you forfeit, unless all your whales are home. If the race ends first, you count in its result. `leave` and `quit` forfeit at once.
 
 ## The rules
 
@@ -77,16 +86,24 @@ A refused command is answered by a line that begins with `No:`, and changes noth
 - A room carries out the move that it accepts, and ends the turn once the pod's last whale has swum. Running out of time ends just that turn, and a forfeit moves nobody else's whales.
 - In the rules of a race, no shove, swim, end of a turn or forfeit can panic.
 
+**Dropping and resuming**
+- Marking a player as away, or taking them back, changes nothing in the race or its clock, and nobody's name, pod or key.
+- A room accepts a resume exactly when a race is on, the key is one of its players', and that player has a resume left this minute. The new connection takes that player's place, and nobody else's.
+- A room finds a player to have been away too long only after the length of a turn, and never with all their whales home. It always finds a turn or an absence that has run out, if there's one.
+
 **Where the proofs stop.** They're about the rules in a race, and about how a room applies them. They don't cover the code around those, or show that a call ends. So these are only tested:
 - Reading a line, and passing it on under the right player's name to the right room.
-- When a turn's time runs out, and the limits on connections and joins.
+- Whether a connection's ending makes its player away or makes them leave, and closing a connection that has been replaced.
+- That keys are random, and that each is shown only to its player.
+- Starting the clocks and acting on them, which of two that have run out comes first, and sending away those who are still absent when a race ends.
+- The hour of silence, and the numbers in the limits on connections, joins, resumes and players who are away.
 - The layout of new seas, and which one a race is on.
 - The map and the messages, including the places, shoves and scores as they're printed.
 
 It's checked at run time that a new floe or whale is put on clear water, and that no connection is in a room twice.
 
-test/play.py plays whole races against a separate referee written from the rules above, including rough ones in which whales are left under the ice and players drop out. test/fill.py fills the server with 1,000 players.
+test/play.py plays whole races against a separate referee written from the rules above, including rough ones in which whales are left under the ice and players hang up, resume and drop out. test/fill.py fills the server with 1,000 players, and 1,000 more who are away.
 
 ## Where things are
 
-The rules use no network and no clock. Each of these files in src/ builds on those before it: **grid** (cells), **chart** (land and routes), **pack** (floes), **ice** (frost), **sea** (whales) and **race** (turns and scores). **generate** lays out a new sea, and **drawing** and **report** show a race. **command** parses a line, **room** and **lobby** hold the players, and **talk** handles a connection.
+The rules use no network and no clock. Each of these files in src/ builds on those before it: **grid** (cells), **chart** (land and routes), **pack** (floes), **ice** (frost), **sea** (whales) and **race** (turns and scores). **generate** lays out a new sea, and **drawing** and **report** show a race. **command** parses a line, **resume_key** makes a player's key, **room** and **lobby** hold the players, and **talk** handles a connection.

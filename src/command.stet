@@ -38,6 +38,7 @@ pub const help_text: Str = """
   - A whale that a floe covers can swim only 2, and must come up on its turn.
   - You can't leave any whale without open water in reach.
   - A crack one cell wide freezes after two nights unused. Floes crush new ice.
+  If you lose your connection, you have the length of a turn to resume your race.
   Commands:
     join ROOM NAME   enter a room, which is made if it's new
     resume ROOM KEY  get back into your race, with the key given as it started

@@ -144,6 +144,8 @@ fn Lobby.resume(edit self, edit tx: Tx, client: ClientId, room: Str, key: Str) {
   if @clients.at(client).room is not none { fail Refusal.in_a_room }
   room_name = Name.of(room) else fail Refusal.wrong_key
   edit place = @rooms.get_to_edit(room_name) else fail Refusal.wrong_key
+
+  // allow(slow-guard): a room has at most four members.
   (replaced, messages) = place.resume(client, key, Clock.monotonic())
   if replaced is some(previous) {
     @clients.at_to_edit(previous).room = none

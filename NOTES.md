@@ -1,8 +1,7 @@
 # Notes
 
 ## Open questions about the spec
-- **Should a full server make room for a player who wants to resume?** Taken as no. They need one of the 1,000 connections like anyone else, and their old one holds its place until the server notices that it's dead. The alternative is a few spare connections that may only resume.
-- **Should the result of a race still be there to look at, after a player who was away has left with its end?** Taken as no, as when any of its players leaves. Everyone who's there has just been shown it. The alternative is to keep it until the next race starts.
+None.
 
 ## Rules that must always hold
 1. Floes keep their shapes, and never overlap each other or land.
@@ -16,6 +15,9 @@
 9. Nothing that others type can send me news so fast that I'm dropped from my race.
 10. Nobody else is shown my key, and only a connection that gives it can take over my pod. One connection at most plays a pod.
 11. Dropping and resuming changes nothing in the race: it gains me no shove, swim or time, and loses me no whale or point.
+12. A computer obeys every rule that I do, moves only its own pod, and never holds up a race.
+13. The same sea, the same seats and the same moves by the people give the same race.
+14. Nobody can take over or remove a computer during a race, and no room outlasts its last person.
 
 ## Other rules
 - A floe pushes those that are in its way, and slides past any that are alongside or behind.
@@ -24,7 +26,7 @@
 - A crack that a shove has widened is still drawn as freezing, since another shove could narrow it before night.
 - Names, rooms and commands ignore case. A name or a room is 1 to 16 letters or digits, and a name is unique only in its room.
 - Anyone who knows a room's name may join it, and any member may start a race. A room can't keep strangers out. Turns go in the order of joining.
-- A room takes 20 joins in any minute, and refuses more. Refused joins don't count.
+- A room takes 20 joins in any minute, and refuses more. Adding a computer is one of them, and refused ones don't count.
 - Somebody who joins during a race watches it, takes one of the room's four places, and plays in the next.
 - A player who types `leave` or `quit` forfeits at once: their whales and score are gone, and they can't rejoin that race. The others play on, even alone, and even if the leaver got every whale home that day. If none of them scores, nobody wins.
 - A racer whose connection ends in any other way is away, and keeps their pod, score, name and place in the room, even alone. Turns and their clock run as usual. A watcher, or a member with no race on, leaves when their connection ends.
@@ -34,7 +36,15 @@
 - Each player is told a key as a race starts. It's ten random letters or digits, ignores case, and works until they leave or the race ends.
 - `resume` works while the player's old connection is open, and closes that one. It's refused to somebody who's in a room. A room or a key that's mistyped in any way is refused as one that doesn't fit.
 - A player may resume 20 times in any minute. They're counted for that player alone, apart from the room's joins, and refused ones don't count.
-- A finished race can be looked at until the next starts or one of its players leaves.
+- A full server keeps no room for a player who wants to resume. They need one of its connections like anyone else, and their old one holds its place until the server notices that it's dead.
+- Any member may add or remove a computer. Its name, its place and its order of turns are as for a person who joins. It has no key, and counts as neither connected nor away.
+- During a race, `add` and `remove` are refused for that reason, even with a name that nobody could have. A missing or extra word, or an unknown level, is shown the form wherever it's typed.
+- A computer plays its whole turn as soon as it comes, before anyone's next line is read, and never runs out of time. The next person gets a full turn's time.
+- A computer's moves are told as a person's are. No map is sent as its turn begins, except at the start of a race.
+- Computers stay from race to race, and go with the room when its last person leaves. Somebody who's away hasn't left. If only a watcher remains, the computers play the race out.
+- In two-pod races on seas 0 to 99, once in each seat, a hard computer wins at least 170 of the 200 outright against a player who follows easy's rule.
+- With 50 rooms each racing three hard computers as fast as their people can type `end`, a `look` in another room is answered within a second.
+- A finished race can be looked at until the next starts or one of its players leaves. That includes a computer that's removed, and a player who was away and leaves as the race ends.
 - A whale that comes up by itself takes the place that's fewest rows and columns away, then the westernmost, then the northernmost. If that's in the bay, it scores.
 - Where whales share a cell, the map draws one of them, from the marked pod if it can. The lines below the map place them all.
 - If whales leave no room for a floe's letter, a line below the map names it and its cells.

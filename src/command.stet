@@ -12,6 +12,8 @@ fn is_name(word: Str) -> Bool {
   1 <= word.size <= 16 and word.bytes.all(byte => byte is 'a'..='z' | '0'..='9')
 }
 
+pub type Level = easy
+
 pub data Shove { floe: FloeId, direction: Direction }
 
 // The pod is only given if the player typed its symbol.
@@ -23,6 +25,7 @@ pub type Command =
   | join(room: Name, name: Name)
   | resume(room: Text, key: Text)
   | leave
+  | add(name: Text, level: Level)  // The room checks the name, once it knows that no race is on.
   | start(Seed?)
   | look(Name?)
   | preview(Shove)
@@ -63,6 +66,9 @@ pub fn parse(line: [u8]) -> Command fails Refusal {
     ["resume", room, key] => :resume(room, key)
     ["resume", ..] => fail Refusal.bad_resume
     ["leave"] => :leave
+    ["add", name] => :add(name, :easy)
+    ["add", name, level] => :add(name, Level.from_name(level) else fail Refusal.bad_add)
+    ["add", ..] => fail Refusal.bad_add
     ["start"] => :start(none)
     ["start", seed] => :start(some(parse_seed(seed) else fail Refusal.bad_seed))
     ["look"] => :look(none)
@@ -77,7 +83,7 @@ pub fn parse(line: [u8]) -> Command fails Refusal {
   }
 }
 
-fn parse_name(word: Str) -> Name { Name.of(word) else fail Refusal.bad_name }
+pub fn parse_name(word: Str) -> Name { Name.of(word) else fail Refusal.bad_name }
 
 fn parse_seed(word: Str) -> Seed? { Seed.of(try word.parse_digits(10)) }
 
@@ -105,6 +111,8 @@ expect parse("join a abcdefghijklmnop") == :join("a", "abcdefghijklmnop")
 expect parse("join arctic abcdefghijklmnopq") fails :bad_name
 expect parse("Resume Arctic AB12") == :resume("arctic", "ab12")
 expect parse(each("resume", "resume arctic", "resume arctic a b")) fails :bad_resume
+expect parse(each("add hal", "ADD Hal EASY")) == :add("hal", :easy)
+expect parse(each("add", "add ivy tough", "add ivy easy now")) fails :bad_add
 expect parse("start 999999") == :start(999_999)
 expect parse(each("start 1000000", "start -1", "start now")) fails :bad_seed
 expect parse(each("shove C west", "shove c w")) == :shove(Shove { floe: 2, direction: :west })
@@ -117,7 +125,7 @@ expect parse([0xff]) fails :unknown_command
 
 test "no line makes the parser panic" (verb: Size, first: Text, second: Text) {
   _ = parse(
-    "{["join", "start", "look", "shove", "swim", "resume"][verb % 6]} {first} {second}"
+    "{["join", "start", "look", "shove", "swim", "resume", "add"][verb % 7]} {first} {second}"
   ) catch _ {
     :help
   }

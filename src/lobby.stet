@@ -18,7 +18,7 @@ data Client { outbox: Outbox = Outbox {}, room: Name? = none }
 
 pub shared port Shared = SharedState<Lobby>
 
-// A room lasts only while it has a member, who has a connection or is away, and both are limited.
+// A room lasts only while it has a person, who has a connection or is away, and both are limited.
 pub type Lobby {
   clients: Table<ClientId, Client> = Table(),
   rooms: Table<Name, Room> = Table(),
@@ -101,6 +101,11 @@ pub fn Lobby.run(edit self, edit tx: Tx, client: ClientId, request: Command) fai
     :join(room_name, name) => @join(edit tx, client, room_name, name)
     :resume(room, key) => @resume(edit tx, client, room, key)
     :leave => @leave(edit tx, client, @room_of(client))
+    :add(name, level) => @change_room(
+      edit tx,
+      @room_of(client),
+      place => place.add_computer(name, level, Clock.monotonic()),
+    )
     :start(chosen) => {
       seed = chosen else Seed(Random.below(generate.seed_count))
       @change_room(edit tx, @room_of(client), place => place.start(client, seed))
@@ -117,7 +122,8 @@ fn Lobby.room_of(self, client: ClientId) -> Name {
   @clients.at(client).room else fail Refusal.not_in_a_room
 }
 
-// Changes a room, and delivers the news. Whatever can end a race has to go through here.
+// Changes a room, and delivers the news. Whatever can begin a turn or end a race has to go through
+// here.
 fn Lobby.change_room<E>(
   edit self,
   edit tx: Tx,
@@ -126,9 +132,10 @@ fn Lobby.change_room<E>(
 ) fails E {
   edit place = @rooms.at_to_edit(room_name)
   news = action(edit place)
+  computers_news = place.play_computers()
   farewells = place.dismiss_away_if_over()
-  if place.is_empty() { @rooms.remove(room_name) }
-  @deliver(edit tx, news + farewells)
+  if not place.has_person() { @rooms.remove(room_name) }
+  @deliver(edit tx, news + computers_news + farewells)
 }
 
 fn Lobby.join(edit self, edit tx: Tx, client: ClientId, room_name: Name, name: Name) {

@@ -711,3 +711,102 @@ test "a player may resume twenty times a minute, not counting refusals, rivals' 
     expect send("cy", "resume arctic {keys[0]}\n").starts_with("ann is back.\n")
   })
 }
+
+// Ann joins arctic, types these lines and starts a race on sea 1. Returns what she hears of the
+// start.
+fn start_with_computers(lines: Str) -> Text {
+  expect not send("ann", "join arctic ann\n{lines}").contains("No:")
+  send("ann", "start 1\n")
+}
+
+// Ann types `end` on each turn. Returns all that she hears until the race is over.
+fn idle_through_race() -> Text {
+  var news = ""
+  for _ in 0..20 {
+    news.add(send("ann", "end\n"))
+    if news.contains("The race is over.") { break }
+  }
+
+  news
+}
+
+const own_prompt: Str = "Your turn: shove, swim or end.\n"
+
+test "a computer plays as its turn comes, in a person's words, and the same way in the next race"
+    with scenarios {
+  with_server(() => {
+    _ = start_with_computers("add hal\n")
+    news = idle_through_race()
+    days = news.split_text("ann ends the turn.\n").list()[1..]
+    expect days[0].starts_with(
+      "&1 swims from c2 to a4.\n&2 swims from f1 to c2.\n&3 swims from i2 to i6.\nNight falls.\n\nDay 2 "
+    )
+    expect days[2].starts_with("hal shoves D west")
+    expect days.size == 8 and days.all(day => day.count("\nDay ") == 1)
+    expect days[..7].all(day => day.ends_with(own_prompt)) and not news.contains("hal ends")
+    expect days[7].ends_with(
+      "hal has 40 points: all in the bay.\nThe race is over. hal wins. Type start for another.\n"
+    )
+
+    _ = send("ann", "start 1\n")
+    expect send("ann", "look hal\n").contains("&3 can reach i6 h5 i5 j5 ")
+    expect idle_through_race() == news
+  })
+}
+
+test "a computer that moves first does so after the map, and the next player gets the whole time"
+    with scenarios {
+  with_server(() => {
+    expect send("bob", "join arctic bob\nadd hal\n").ends_with(
+      "Type start when everyone is here, or add NAME for a computer rival.\nhal joins. In the room: bob, hal (easy).\n"
+    )
+    expect send("ann", "join arctic ann\n")
+      .contains("ann joins. In the room: bob, hal (easy), ann.\n")
+    _ = send("bob", "leave\n")
+    start = Clock.monotonic()
+    news = send("ann", "start 1\n")
+    expect news.contains("{key_in(news)}\n\nDay 1 ") and news.count("resume arctic") == 1
+    expect news.contains(
+      "Waiting for hal.\n@1 swims from b2 to a5.\n@2 swims from e1 to b2.\n@3 swims from h2 to h5.\n\nDay 1 "
+    )
+    expect news.ends_with(own_prompt)
+
+    wait_until(start, 58s)
+    expect receive("ann") == ""
+    wait_until(start, 61s)
+    expect receive("ann").starts_with("ann is out of time.\nNight falls.\n@1 swims from a5 ")
+  })
+}
+
+test "computers play a race out for a watcher, and go when he does" with scenarios {
+  with_server(() => {
+    _ = start_with_computers("add hal\nADD Ivy EASY\n")
+    gather("arctic", ["cy"])
+    _ = send("ann", each("leave\n", "quit\n"))
+    news = receive("cy")
+    expect news.starts_with("ann leaves.\n&1 swims ")
+    expect news.count("\nDay ") == 1 and news.contains("\nDay 8 ")
+    expect news.contains("hal has 39 points") and news.contains("ivy has 13 points")
+    expect news.ends_with("The race is over. hal wins. Type start for another.\n")
+
+    _ = send("cy", "leave\n")
+    expect send("di", "join arctic di\n").contains("di joins. In the room: di.\n")
+  })
+}
+
+test "a computer races on while its rival is away, and goes when she forfeits" with scenarios {
+  with_server(() => {
+    key = key_in(start_with_computers("add hal\n"))
+    wait(20s)
+    close("ann")
+    wait(50s)
+    view = send("ann", "resume arctic {key}\n")
+    expect view.contains("\nDay 2 ") and view.contains("hal has 0 points: &1 a4, &2 c2, &3 i6.\n")
+    expect view.ends_with(own_prompt)
+
+    close("ann")
+    wait(2m)
+    expect send("ann", "resume arctic {key}\n").ends_with(wrong_key)
+    expect send("bob", "join arctic bob\n").contains("bob joins. In the room: bob.\n")
+  })
+}

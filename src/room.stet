@@ -1,6 +1,7 @@
 // A few players who race together. Each method returns what they should be told.
 import rate_limit { Window, WindowLimit }
-import ./command { Name, Shove, Swim }
+import ./command { Level, Name, Shove, Swim }
+import ./computer
 import ./generate { PodCount, Seed }
 import ./race { Event, Race }
 import ./refusal { Refusal }
@@ -22,8 +23,11 @@ pub data Message { to: ClientId, text: Text }
 // What can run out of time: the turn, or the wait for a player who's away.
 pub type Timer = turn | absence(ClientId)
 
+// For a person who's away, the client is the connection that they lost.
+type Player = person(ClientId) | computer(Level)
+
 data Member {
-  client: ClientId,  // For a player who's away, this is the connection that they lost.
+  player: Player,
   name: Name,
   pod: Pod? = none,  // A member who joined after the race began has no pod, and watches.
   key: ResumeKey? = none,
@@ -42,7 +46,15 @@ pub type Room {
   claim @members.size <= 4
   claim @recent_joins.is_well_formed(join_limit)
   claim every member in @members { member.recent_resumes.is_well_formed(resume_limit) }
-  claim every member in @members { (member.key is none) == (member.pod is none) }
+
+  // Each person with a pod has a key. A computer has none, and is never away.
+  claim every member in @members {
+    if member.is_person() {
+      (member.key is none) == (member.pod is none)
+    } else {
+      member.key is none and not member.is_away()
+    }
+  }
 
   // No two members share a connection, a name or a pod.
   claim every at, member in @members {
@@ -55,7 +67,19 @@ pub type Room {
   }
 
 spec fn Member.is_apart_from(self, other: Member) -> Bool {
-  @client != other.client and @name != other.name and (@pod is none or @pod != other.pod)
+  (not @is_person() or @player != other.player)
+    and @name != other.name
+    and (@pod is none or @pod != other.pod)
+}
+
+fn Member.client(self) -> ClientId? {
+  if @player is :person(client) { client } else { none }
+}
+
+fn Member.is_person(self) -> Bool { @player is :person(_) }
+
+fn Member.label(self) -> Text {
+  if @player is :computer(level) { "{@name} ({level.name})" } else { @name }
 }
 
 fn Member.is_away(self) -> Bool { @away_since is not none }
@@ -64,7 +88,7 @@ fn Member.has_key(self, typed: Str) -> Bool { @key is some(key) and key.fits(typ
 
 pub fn Room.new(name: Name) -> Room { Room { name } }
 
-pub fn Room.is_empty(self) -> Bool { @members.is_empty() }
+pub fn Room.has_person(self) -> Bool { @members.any(member => member.is_person()) }
 
 fn Room.is_racing(self) -> Bool { @race is some(game) and not game.is_over() }
 
@@ -73,36 +97,55 @@ pub fn Room.last_raced(self, now: MonotonicTime) -> MonotonicTime? {
   if @is_racing() { now } else { @turn_began }
 }
 
+// Whether there's a place, the name is free, and the room has a join left this minute.
+spec fn Room.may_seat(self, name: Name, now: MonotonicTime) -> Bool {
+  @members.size < 4
+    and (every member in @members { member.name != name })
+    and @recent_joins.remaining(join_limit, now) > 0
+}
+
 pub fn Room.join(edit self, client: ClientId, name: Name, now: MonotonicTime) -> List<Message> {
-  require @members.all(member => member.client != client)
-  claim succeeds
-    == ((old @members).size < 4
-      and every member in old @members { member.name != name }
-      and (old @recent_joins).remaining(join_limit, now) > 0)
+  require @members.all(member => member.client() != client)
+  claim succeeds == (old self).may_seat(name, now)
   claim @members
-    == if succeeds { old @members + [Member { client, name, pod: none }] } else { old @members }
+    == if succeeds {
+      old @members + [Member { player: :person(client), name, pod: none }]
+    } else {
+      old @members
+    }
+
   claim identical(@race, old @race)
+
+  news = @seat(:person(client), name, now)
+  advice = if @is_racing() {
+    "A race is on. You can watch it, and play in the next.\n"
+  } else {
+    "Type start when everyone is here, or add NAME for a computer rival.\n"
+  }
+
+  news + [Message { to: client, text: advice }]
+}
+
+pub fn Room.add_computer(edit self, name: Str, level: Level, now: MonotonicTime) -> List<Message> {
+  if @is_racing() { fail Refusal.race_is_on }
+  @seat(:computer(level), command.parse_name(name), now)
+}
+
+fn Room.seat(edit self, player: Player, name: Name, now: MonotonicTime) -> List<Message> {
+  proved require player is :computer(_) or @members.all(member => member.player != player)
 
   if @members.size >= max_members { fail Refusal.room_full }
   if @members.any(member => member.name == name) { fail Refusal.name_taken }
   decision = @recent_joins.try_take(join_limit, now)
   proof rate_limit.take_keeps_well_formed(old @recent_joins, @recent_joins, join_limit, now, 1)
   if decision is :wait(_) { fail Refusal.too_many_joins }
-  @members.push(Member { client, name })
-
-  advice = if @is_racing() {
-    "A race is on. You can watch it, and play in the next.\n"
-  } else {
-    "Type start when everyone is here.\n"
-  }
-
-  @tell_all("{name} joins. In the room: {@members.map(member => member.name).join(", ")}.\n")
-    + [Message { to: client, text: advice }]
+  @members.push(Member { player, name })
+  @tell_all("{name} joins. In the room: {@members.map(member => member.label()).join(", ")}.\n")
 }
 
 pub fn Room.leave(edit self, client: ClientId) -> List<Message> {
-  claim @members.map(member => member.client)
-    == (old @members).map(member => member.client).filter(other => other != client)
+  claim @members.map(member => member.player)
+    == (old @members).map(member => member.player).filter(other => other != :person(client))
 
   // A watcher's leaving doesn't touch the race. A player's clears it only if it was over.
   claim if (old self).member(client).pod is none {
@@ -122,7 +165,7 @@ pub fn Room.leave(edit self, client: ClientId) -> List<Message> {
 
   Member { name, pod, .. } = @member(client)
   farewell = @tell_all("{name} leaves.\n")
-  @members.retain(member => member.client != client)
+  @members.retain(member => member.client() != client)
   leaving = pod else return farewell
   if edit @race is some(game) and not game.is_over() {
     events = game.withdraw(leaving)
@@ -149,7 +192,7 @@ pub fn Room.mark_away(edit self, client: ClientId, now: MonotonicTime) -> List<M
   claim identical(self, Room { ..old self, members: @members })
   claim @members.size == (old @members).size and every at, before in old @members {
     @members[at]
-      == if before.client == client { Member { ..before, away_since: now } } else { before }
+      == if before.client() == client { Member { ..before, away_since: now } } else { before }
   }
 
   @member(client).away_since = now
@@ -164,7 +207,7 @@ pub fn Room.resume(
   key: Str,
   now: MonotonicTime,
 ) -> (ClientId?, List<Message>) {
-  require @members.all(member => member.client != client)
+  require @members.all(member => member.client() != client)
   claim succeeds
     == ((old self).is_racing()
       and (old @members).first_where(member => member.has_key(key)) is some(owner)
@@ -177,30 +220,29 @@ pub fn Room.resume(
     after.name == before.name
       and after.pod == before.pod
       and after.key == before.key
-      and if succeeds and after.client == client {
+      and if succeeds and after.client() == client {
         before.has_key(key)
           and not after.is_away()
-          and result.0 == if before.is_away() { none } else { some(before.client) }
+          and result.0 == if before.is_away() { none } else { before.client() }
       } else {
-        after.client == before.client and after.away_since == before.away_since
+        after.player == before.player and after.away_since == before.away_since
       }
   }
 
   claim if succeeds {
-    any member in @members { member.client == client }
+    any member in @members { member.client() == client }
   }
 
   if not @is_racing() { fail Refusal.wrong_key }
-  edit player = @members.first_where(member => member.has_key(key)) else fail Refusal.wrong_key
-  spec window = player.recent_resumes
-  decision = player.recent_resumes.try_take(resume_limit, now)
-  proof rate_limit.take_keeps_well_formed(window, player.recent_resumes, resume_limit, now, 1)
+  edit racer = @members.first_where(member => member.has_key(key)) else fail Refusal.wrong_key
+  spec window = racer.recent_resumes
+  decision = racer.recent_resumes.try_take(resume_limit, now)
+  proof rate_limit.take_keeps_well_formed(window, racer.recent_resumes, resume_limit, now, 1)
   if decision is :wait(_) { fail Refusal.too_many_resumes }
-  replaced = if player.is_away() { none } else { some(player.client) }
-  player.client = client
-  player.away_since = none
-  returned = @member(client)
-  (replaced, @tell_all("{returned.name} is back.\n") + [@view(@game(), returned, returned.pod)])
+  replaced = if racer.is_away() { none } else { racer.client() }
+  racer.player = :person(client)
+  racer.away_since = none
+  (replaced, @tell_all("{@member(client).name} is back.\n") + [@view(client)])
 }
 
 // Once a race is over, its result has been told, and those who are away have nothing to come back
@@ -210,7 +252,7 @@ pub fn Room.dismiss_away_if_over(edit self) -> List<Message> {
 
   var messages = List<Message>()
   while not @is_racing() and @members.first_where(member => member.is_away()) is some(absent) {
-    messages += @leave(absent.client)
+    messages += @leave(absent.client() else panic("a computer is away"))
   }
 
   messages
@@ -222,7 +264,7 @@ pub fn Room.start(edit self, client: ClientId, seed: Seed) -> List<Message> {
   claim if fails { identical(self, old self) }
   claim if succeeds {
     @members.size == (old @members).size and every at, member in @members {
-      member.client == (old @members)[at].client and member.pod is some(pod) and Int(pod) == at
+      member.player == (old @members)[at].player and member.pod is some(pod) and Int(pod) == at
     }
   }
 
@@ -233,10 +275,12 @@ pub fn Room.start(edit self, client: ClientId, seed: Seed) -> List<Message> {
   if @is_racing() { fail Refusal.race_is_on }
   var instructions = List<Message>()
   for at in 0..@members.size {
-    key = ResumeKey()
-    instructions.push(Message { to: @members[at].client, text: key.instructions(@name) })
     @members[at].pod = Pod.all[at]
-    @members[at].key = key
+    if @members[at].client() is some(to) {
+      key = ResumeKey()
+      instructions.push(Message { to, text: key.instructions(@name) })
+      @members[at].key = key
+    }
   }
 
   prove every pod: Pod {
@@ -254,15 +298,11 @@ pub fn Room.start(edit self, client: ClientId, seed: Seed) -> List<Message> {
 
 // Marks where the named player's pod can go, or by default the client's own.
 pub fn Room.look(self, client: ClientId, name: Name?) -> List<Message> {
-  game = @race else fail Refusal.no_race
-  reader = @member(client)
-  shown = if name is some(wanted) {
+  if @race is none { fail Refusal.no_race }
+  wanted = name else return [@view(client)]
+  shown =
     @members.first_where(member => member.name == wanted)?.pod else fail Refusal.no_such_player
-  } else {
-    reader.pod
-  }
-
-  [@view(game, reader, shown)]
+  [@view(client, shown)]
 }
 
 // Only the client sees the result.
@@ -280,7 +320,7 @@ pub fn Room.preview(self, client: ClientId, shove: Shove) -> List<Message> {
 spec fn Room.is_turn_of(self, client: ClientId) -> Bool {
   @race is some(game)
     and game.turn is some(pod)
-    and any member in @members { member.client == client and member.pod == pod }
+    and any member in @members { member.client() == client and member.pod == pod }
 }
 
 pub fn Room.shove(edit self, client: ClientId, shove: Shove) -> List<Message> {
@@ -300,7 +340,7 @@ pub fn Room.shove(edit self, client: ClientId, shove: Shove) -> List<Message> {
 
   pod = @pod_of(client)
   event = @game().shove(pod, shove.floe, shove.direction)
-  @announce([event]) + [@view(@game(), @member(client), pod)]
+  @announce([event]) + [@view(client)]
 }
 
 // Whether the player whose turn it is may make this swim.
@@ -352,6 +392,31 @@ pub fn Room.end_turn(edit self, client: ClientId) -> List<Message> {
   @tell_all("{@member(client).name} ends the turn.\n") + @announce(events)
 }
 
+// Plays each computer's turn as it comes, so the race never waits for one. If there's no person
+// left, the room is about to go, and nobody would see it.
+pub fn Room.play_computers(edit self) -> List<Message> {
+  var messages = List<Message>()
+  while @has_person() and @moving_computer() is some((pod, _)) {
+    moves = computer.make_moves(edit @game(), pod)
+    messages += @announce(moves)
+    if not @game().swimmers(pod).is_empty() {
+      messages += @tell_all("{@players()[pod]} ends the turn.\n")
+    }
+
+    ending = @game().end_turn(pod) catch _ { panic("a pod couldn't end its own turn") }
+    messages += @announce(ending)
+  }
+
+  messages
+}
+
+// The pod whose turn it is, and its level, if a computer plays it.
+fn Room.moving_computer(self) -> (Pod, Level)? {
+  pod = try @race?.turn
+  :computer(level) = (try @members.first_where(member => member.pod == pod)).player else return none
+  (pod, level)
+}
+
 spec fn Room.is_turn_overdue(self, now: MonotonicTime, turn_limit: Duration) -> Bool {
   @is_racing() and @turn_began is some(began) and now - began >= turn_limit
 }
@@ -376,7 +441,7 @@ pub fn Room.overdue_timer(self, now: MonotonicTime, turn_limit: Duration) -> Tim
   // A player is put out only after a whole turn's absence, and never with every whale home.
   claim if result is some(:absence(client)) {
     any member in @members {
-      member.client == client and @has_stayed_away(member, now, turn_limit)
+      member.client() == client and @has_stayed_away(member, now, turn_limit)
     }
   }
 
@@ -396,8 +461,11 @@ pub fn Room.overdue_timer(self, now: MonotonicTime, turn_limit: Duration) -> Tim
       }
     }
 
-    if member.away_since is some(since) and member.pod is some(pod) and not @game().is_home(pod) {
-      timers.push((:absence(member.client), since))
+    if member.player is :person(client)
+        and member.away_since is some(since)
+        and member.pod is some(pod)
+        and not @game().is_home(pod) {
+      timers.push((:absence(client), since))
     }
   }
 
@@ -424,20 +492,21 @@ fn Room.game(self) -> edit Race { @race else panic("the room has no race") }
 
 fn Room.announce(edit self, events: [Event]) -> List<Message> {
   news = @tell_all(events.map(event => report.news(event, @players())).join(""))
-  if events.has(:turn_ended) { news + @begin_turn() } else { news }
+  if events.has(:turn_ended) and @moving_computer() is none { news + @begin_turn() } else { news }
 }
 
 // Starts the turn's clock, and shows everyone the sea.
 fn Room.begin_turn(edit self) -> List<Message> {
   @turn_began = Clock.monotonic()
-  @present().map(member => @view(@game(), member, member.pod))
+  @present().map(client => @view(client))
 }
 
-// With no pod to show, it shows the one whose turn it is.
-fn Room.view(self, game: Race, reader: Member, shown: Pod?) -> Message {
-  text = report.view(game, @players(), shown else game.turn)
-    + report.prompt(game, @players(), reader.pod)
-  Message { to: reader.client, text }
+// With no pod to show, it shows the reader's own, or for a watcher the one whose turn it is.
+fn Room.view(self, reader: ClientId, shown: Pod? = none) -> Message {
+  own = @member(reader).pod
+  text = report.view(@game(), @players(), shown else own else @game().turn)
+    + report.prompt(@game(), @players(), own)
+  Message { to: reader, text }
 }
 
 fn Room.players(self) -> Players {
@@ -445,12 +514,12 @@ fn Room.players(self) -> Players {
 }
 
 fn Room.member(self, client: ClientId) -> edit Member {
-  @members.first_where(member => member.client == client)
+  @members.first_where(member => member.client() == client)
     else panic("the client isn't in this room")
 }
 
-fn Room.present(self) -> List<Member> { @members.filter(member => not member.is_away()) }
-
-fn Room.tell_all(self, text: Str) -> List<Message> {
-  @present().map(member => Message { to: member.client, text })
+fn Room.present(self) -> List<ClientId> {
+  @members.filter_map(member => if member.is_away() { none } else { member.client() })
 }
+
+fn Room.tell_all(self, text: Str) -> List<Message> { @present().map(to => Message { to, text }) }

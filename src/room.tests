@@ -7,8 +7,8 @@ const bob = ClientId(2)
 // Ann and Bob race from this position.
 fn room_of(picture: [Str], whales: [(Str, Str)]) -> Room {
   members: List<Member> = [
-    Member { client: ann, name: "ann", pod: :first },
-    Member { client: bob, name: "bob", pod: :second },
+    Member { player: :person(ann), name: "ann", pod: :first },
+    Member { player: :person(bob), name: "bob", pod: :second },
   ]
 
   Room { name: "arctic", members, race: Race(sea_of(picture, whales)) }

@@ -26,6 +26,7 @@ pub type Command =
   | resume(room: Text, key: Text)
   | leave
   | add(name: Text, level: Level)  // The room checks the name, once it knows that no race is on.
+  | remove(name: Text)
   | start(Seed?)
   | look(Name?)
   | preview(Shove)
@@ -69,6 +70,8 @@ pub fn parse(line: [u8]) -> Command fails Refusal {
     ["add", name] => :add(name, :easy)
     ["add", name, level] => :add(name, Level.from_name(level) else fail Refusal.bad_add)
     ["add", ..] => fail Refusal.bad_add
+    ["remove", name] => :remove(name)
+    ["remove", ..] => fail Refusal.bad_remove
     ["start"] => :start(none)
     ["start", seed] => :start(some(parse_seed(seed) else fail Refusal.bad_seed))
     ["look"] => :look(none)
@@ -113,6 +116,8 @@ expect parse("Resume Arctic AB12") == :resume("arctic", "ab12")
 expect parse(each("resume", "resume arctic", "resume arctic a b")) fails :bad_resume
 expect parse(each("add hal", "ADD Hal EASY")) == :add("hal", :easy)
 expect parse(each("add", "add ivy tough", "add ivy easy now")) fails :bad_add
+expect parse("Remove Hal") == :remove("hal")
+expect parse(each("remove", "remove hal easy")) fails :bad_remove
 expect parse("start 999999") == :start(999_999)
 expect parse(each("start 1000000", "start -1", "start now")) fails :bad_seed
 expect parse(each("shove C west", "shove c w")) == :shove(Shove { floe: 2, direction: :west })

@@ -106,6 +106,7 @@ pub fn Lobby.run(edit self, edit tx: Tx, client: ClientId, request: Command) fai
       @room_of(client),
       place => place.add_computer(name, level, Clock.monotonic()),
     )
+    :remove(name) => @change_room(edit tx, @room_of(client), place => place.remove_computer(name))
     :start(chosen) => {
       seed = chosen else Seed(Random.below(generate.seed_count))
       @change_room(edit tx, @room_of(client), place => place.start(client, seed))

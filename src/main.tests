@@ -810,3 +810,66 @@ test "a computer races on while its rival is away, and goes when she forfeits" w
     expect send("bob", "join arctic bob\n").contains("bob joins. In the room: bob.\n")
   })
 }
+
+test "a computer takes a name and a place as a person does, until it's removed" with scenarios {
+  with_server(() => {
+    _ = receive("bob")
+    expect send("bob", "add hal\nremove hal\n")
+      == "No: you aren't in a room. Type join ROOM NAME.\n".repeat(2)
+    _ = send("ann", "join arctic ann\nadd hal\n")
+    name_taken = "No: somebody in that room has that name.\n"
+    expect send("ann", "add hal\nadd ann\n") == name_taken.repeat(2)
+    expect send("bob", "join arctic hal\n") == name_taken
+    expect send("ann", "add h@l\n") == "No: a name is 1 to 16 letters or digits.\n"
+    expect send("ann", "add\nadd ivy tough\n")
+      == "No: name a computer, as in add NAME [easy|hard].\n".repeat(2)
+    expect send("ann", "remove\n") == "No: name a computer, as in remove NAME.\n"
+    expect send("ann", "remove ann\nremove ivy\nremove h@l\n")
+      == "No: no computer here has that name.\n".repeat(3)
+
+    expect send("ann", "add ivy easy\n") == "ivy joins. In the room: ann, hal (easy), ivy (easy).\n"
+    _ = send("ann", "add jo\n")
+    expect send("ann", "add kit\n") == "No: that room is full.\n"
+    expect send("bob", "join arctic bob\n") == "No: that room is full.\n"
+    expect send("ann", "remove jo\n") == "jo leaves.\n"
+    expect send("bob", "join arctic bob\n").starts_with("bob joins.")
+
+    _ = send("bob", "start 1\n")
+    for name in ["hal", "ann", "kit", "h@l"] {
+      expect send("bob", "remove {name}\nadd {name}\n") == "No: a race is on already.\n".repeat(2)
+    }
+  })
+}
+
+test "adding a computer uses one of the room's twenty joins a minute" with scenarios {
+  with_server(() => {
+    gather("arctic", ["ann"])
+    expect send("ann", "add hal\nremove hal\n".repeat(19)).count("hal joins.") == 19
+    expect send("ann", "add hal\n")
+      == "No: that room has had too many joins. Try again in a minute.\n"
+    wait(1m)
+    expect send("ann", "add hal\n") == "hal joins. In the room: ann, hal (easy).\n"
+  })
+}
+
+test "removing a computer clears a finished race only if it played in it" with scenarios {
+  with_server(() => {
+    _ = start_with_computers("add hal\n")
+    _ = idle_through_race()
+    expect send("ann", "add ivy\nremove ivy\nlook\n")
+      .ends_with("hal wins. Type start for another.\n")
+    expect send("ann", "remove hal\nlook\n") == "hal leaves.\nNo: no race is on. Type start.\n"
+  })
+}
+
+test "when one member removes a computer as another starts, it either races or is gone"
+    with scenarios {
+  with_server(() => {
+    gather("arctic", ["ann", "bob", "cy"])
+    _ = send("ann", "add hal\n")
+    lines = [("ann", "start 1\n"), ("bob", "remove hal\n"), ("cy", "remove hal\n")]
+    replies = simulate(only: [], () => tasks.map(lines, ((name, line)) => send(name, line)))
+    news = replies[0] + send("ann", "look\n")
+    expect news.count("hal leaves.") == if news.contains("hal has 0 points") { 0 } else { 1 }
+  })
+}

@@ -13,6 +13,8 @@ pub table Refusal   | message: Str {
   wrong_key         | "that key doesn't fit a race in that room."
   too_many_resumes  | "you've resumed too often. Try again in a minute."
   bad_add           | "name a computer, as in add NAME [easy|hard]."
+  bad_remove        | "name a computer, as in remove NAME."
+  no_such_computer  | "no computer here has that name."
   no_such_floe      | "there's no such floe."
   blocked_by_land   | "land blocks that shove, and nothing moves."
   strands_a_whale   | "that shove would leave a whale with no open water in reach."

@@ -163,10 +163,23 @@ pub fn Room.leave(edit self, client: ClientId) -> List<Message> {
     old @race is some(before) and @race is some(after) and after.is_after_forfeit(before, leaving)
   }
 
-  Member { name, pod, .. } = @member(client)
-  farewell = @tell_all("{name} leaves.\n")
-  @members.retain(member => member.client() != client)
-  leaving = pod else return farewell
+  @unseat(@member(client))
+}
+
+pub fn Room.remove_computer(edit self, name: Str) -> List<Message> {
+  if @is_racing() { fail Refusal.race_is_on }
+  @unseat(
+    @members.first_where(member => member.name == name and not member.is_person())
+      else fail Refusal.no_such_computer
+  )
+}
+
+fn Room.unseat(edit self, leaver: Member) -> List<Message> {
+  proved require @members.has(leaver)
+
+  farewell = @tell_all("{leaver.name} leaves.\n")
+  @members.retain(member => member.name != leaver.name)
+  leaving = leaver.pod else return farewell
   if edit @race is some(game) and not game.is_over() {
     events = game.withdraw(leaving)
     return farewell + @announce(events)

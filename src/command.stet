@@ -12,7 +12,7 @@ fn is_name(word: Str) -> Bool {
   1 <= word.size <= 16 and word.bytes.all(byte => byte is 'a'..='z' | '0'..='9')
 }
 
-pub type Level = easy
+pub type Level = easy | hard
 
 pub data Shove { floe: FloeId, direction: Direction }
 
@@ -115,6 +115,7 @@ expect parse("join arctic abcdefghijklmnopq") fails :bad_name
 expect parse("Resume Arctic AB12") == :resume("arctic", "ab12")
 expect parse(each("resume", "resume arctic", "resume arctic a b")) fails :bad_resume
 expect parse(each("add hal", "ADD Hal EASY")) == :add("hal", :easy)
+expect parse("add ivy hard") == :add("ivy", :hard)
 expect parse(each("add", "add ivy tough", "add ivy easy now")) fails :bad_add
 expect parse("Remove Hal") == :remove("hal")
 expect parse(each("remove", "remove hal easy")) fails :bad_remove

@@ -3,9 +3,9 @@ import ./generate
 import ./pictures { sea_of }
 
 // Plays the turn that has come, and returns its moves in the form "shove D west, &1 b11".
-fn play(edit game: Race) -> Text {
+fn play(edit game: Race, level: Level = :easy) -> Text {
   pod = game.turn else panic("the race is over")
-  moves = make_moves(edit game, pod).filter_map(event => match event {
+  moves = make_moves(edit game, pod, level).filter_map(event => match event {
     :shoved(_, direction, moved) => some("shove {drawing.floe_name(moved[0])} {direction.name}")
     :swam(whale, _, to) => some("{whale.name()} {to.name()}")
     else => none
@@ -15,9 +15,9 @@ fn play(edit game: Race) -> Text {
   moves.join(", ")
 }
 
-fn first_turn(picture: [Str], whales: [(Str, Str)]) -> Text {
+fn first_turn(picture: [Str], whales: [(Str, Str)], level: Level = :easy) -> Text {
   var game = Race(sea_of(picture, whales))
-  play(edit game)
+  play(edit game, level)
 }
 
 test "easy crosses sea 1 in eight days, against a pod that stays where it is" {
@@ -58,4 +58,22 @@ test "easy's stuck whale comes up at its best place if it's under the ice" {
   _ = game.shove(:first, 0, :south)
   _ = game.end_turn(:first)
   expect play(edit game) == "&1 a2"
+}
+
+test "hard opens its own way before it's stuck" {
+  picture: List<Str> = [".....AAAA..#", "############"]
+  expect first_turn(picture, [("@1", "a1")]) == "@1 a5"
+  expect first_turn(picture, [("@1", "a1")], :hard).starts_with("shove A ")
+}
+
+test "hard closes a rival's way when its own is clear, and doesn't shove for nothing" {
+  picture: List<Str> = [".AAA.#", "######"]
+  expect first_turn(picture, [("@1", "e1"), ("&1", "a1")], :hard) == "shove A east, @1 e5"
+  expect first_turn(picture, [("@1", "e1"), ("&1", "g1")], :hard) == "@1 e5"
+}
+
+test "hard swims around a dead end that easy swims into" {
+  picture: List<Str> = [".....#", ".#####", "", ""]
+  expect first_turn(picture, [("@1", "a1")]) == "@1 a5"
+  expect first_turn(picture, [("@1", "a1")], :hard) == "@1 c3"
 }

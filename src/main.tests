@@ -827,7 +827,7 @@ test "a computer takes a name and a place as a person does, until it's removed" 
     expect send("ann", "remove ann\nremove ivy\nremove h@l\n")
       == "No: no computer here has that name.\n".repeat(3)
 
-    expect send("ann", "add ivy easy\n") == "ivy joins. In the room: ann, hal (easy), ivy (easy).\n"
+    expect send("ann", "add ivy hard\n") == "ivy joins. In the room: ann, hal (easy), ivy (hard).\n"
     _ = send("ann", "add jo\n")
     expect send("ann", "add kit\n") == "No: that room is full.\n"
     expect send("bob", "join arctic bob\n") == "No: that room is full.\n"
@@ -871,5 +871,17 @@ test "when one member removes a computer as another starts, it either races or i
     replies = simulate(only: [], () => tasks.map(lines, ((name, line)) => send(name, line)))
     news = replies[0] + send("ann", "look\n")
     expect news.count("hal leaves.") == if news.contains("hal has 0 points") { 0 } else { 1 }
+  })
+}
+
+test "a hard computer wins in its own time, and with the same moves in the next race"
+    with scenarios {
+  with_server(() => {
+    _ = start_with_computers("add ivy hard\n")
+    news = idle_through_race()
+    expect news.ends_with("The race is over. ivy wins. Type start for another.\n")
+    expect not news.contains("No:") and not news.contains("out of time")
+    _ = send("ann", "start 1\n")
+    expect idle_through_race() == news
   })
 }

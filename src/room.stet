@@ -409,8 +409,8 @@ pub fn Room.end_turn(edit self, client: ClientId) -> List<Message> {
 // left, the room is about to go, and nobody would see it.
 pub fn Room.play_computers(edit self) -> List<Message> {
   var messages = List<Message>()
-  while @has_person() and @moving_computer() is some((pod, _)) {
-    moves = computer.make_moves(edit @game(), pod)
+  while @has_person() and @moving_computer() is some((pod, level)) {
+    moves = computer.make_moves(edit @game(), pod, level)
     messages += @announce(moves)
     if not @game().swimmers(pod).is_empty() {
       messages += @tell_all("{@players()[pod]} ends the turn.\n")

@@ -122,3 +122,11 @@ test "a player who's away doesn't forfeit once her whales are home, even if one 
   expect room.overdue_timer(start + 119s, 60s) is none
   expect room.overdue_timer(start + 120s, 60s) == :turn
 }
+
+test "a computer says that it ends its turn only if a whale of its didn't swim" {
+  (place, news) = each(("a1", "hal ends the turn.\n"), ("e1", "&1 swims from e1 to e5.\n"))
+  var room = room_of([".#", "##"], [("@1", "c1"), ("&1", place)])
+  room.members[1] = Member { player: :computer(each(Level.all)), name: "hal", pod: :second }
+  expect heard_by(ann, room.end_turn(ann)) == "ann ends the turn.\n"
+  expect heard_by(ann, room.play_computers()).starts_with("{news}Night falls.\n\nDay 2 ")
+}

@@ -1,3 +1,5 @@
+import ./command { Level }
+
 test "an outbox that overflows ends with a goodbye" {
   var lobby = Lobby { turn_limit: 60s }, tx = Tx.for_test()
   client = lobby.connect()
@@ -25,6 +27,8 @@ type Action =
   | leave
   | reconnect
   | resume(hangs_up_first: Bool)
+  | add(Level)
+  | remove(Level)
   | start
   | look
   | shove(u8)
@@ -41,6 +45,8 @@ fn Caller.line_for(self, action: Action, who: Guest) -> Text {
     :join(is_arctic) => "join {if is_arctic { "arctic" } else { "baffin" }} p{who}"
     :leave | :reconnect => "leave"
     :resume(_) => @resume_line
+    :add(level) => "add {level.name}{who} {level.name}"
+    :remove(level) => "remove {level.name}{who}"
     :start => "start 1"
     :look => "look p0"
     :shove(n) => "shove {Char('a' + n / 4 % 14)} {"nesw"[n % 4..n % 4 + 1]}"
@@ -90,6 +96,7 @@ test "no order of commands panics, or leaves anything behind" (steps: List<(Gues
 // A racer who falls too far behind is disconnected, so that mustn't be up to anyone else.
 test "whatever the others type, and however often, a racer is sent only a few screens at once" (
   racer: Guest,
+  computer: Level?,
   script: List<(Guest, Action)>,
 ) {
   var lobby = Lobby { turn_limit: 60s }, tx = Tx.for_test()
@@ -97,6 +104,10 @@ test "whatever the others type, and however often, a racer is sent only a few sc
   rival = Guest((racer + 1) % 5)
   for who in [min(racer, rival), max(racer, rival)] {
     perform(edit lobby, edit tx, edit callers, who, :join(true))
+  }
+
+  if computer is some(level) {
+    for who in [racer, rival] { perform(edit lobby, edit tx, edit callers, who, :add(level)) }
   }
 
   perform(edit lobby, edit tx, edit callers, racer, :start)
@@ -272,5 +283,76 @@ test "a race with drops and resumes is the race without them, and keys stay priv
     view = reply_to(edit steady, twin_watcher, "look")
     if view.contains("The race is over.") { break }
     expect reply_to(edit shaky, watcher, "look") == view
+  }
+}
+
+// Between changes, every room has a person in it, and no race is waiting for a computer.
+fn expect_no_computer_in_charge(lobby: Lobby) {
+  lobby.rooms.each((_, place) => {
+    expect place.has_person()
+    var untouched = copy place
+    expect untouched.play_computers().is_empty()
+  })
+}
+
+test "however a computer's turn comes it's played, and no room outlasts its last person" (
+  level: Level,
+  moves_first: Bool,
+  steps: List<(Guest, Action?)>,
+) {
+  var lobby = Lobby { turn_limit: 60s }, tx = Tx.for_test()
+  var callers = List.filled_by(5, _ => Caller { client: lobby.connect() })
+  opening: List<(Guest, Action?)> = [
+    (0, :join(true)),
+    (0, :add(level)),
+    (1, :join(true)),
+    (0, if moves_first { :leave } else { :look }),
+    (1, :start),
+  ]
+
+  for (who, step) in opening + steps {
+    if step is some(action) {
+      perform(edit lobby, edit tx, edit callers, who, action)
+    } else {
+      pass_time(edit lobby, 30s)
+    }
+
+    expect_no_computer_in_charge(lobby)
+  }
+
+  for caller in callers { lobby.disconnect(edit tx, caller.client) }
+  pass_time(edit lobby, 60s)
+  expect lobby.rooms.is_empty()
+}
+
+test "a race with computers is the same, however long its person takes and however she resumes" (
+  seed: Seed,
+  levels: [Level; 2],
+  turns: [(u8, Pause, Bool); 3],
+) {
+  var slow = Lobby { turn_limit: 300s }, quick = Lobby { turn_limit: 60s }, tx = Tx.for_test()
+  var ann = slow.connect(), resume_line = ""
+  twin = quick.connect()
+  for line in [
+    "join arctic ann",
+    "add hal {levels[0].name}",
+    "add ivy {levels[1].name}",
+    "start {seed}",
+  ] {
+    resume_line = resume_line_in(reply_to(edit slow, ann, line)) else ""
+    _ = reply_to(edit quick, twin, line)
+  }
+
+  for (shove, pause, drops) in turns {
+    if drops { slow.disconnect(edit tx, ann) }
+    pass_time(edit slow, 20s * pause)
+    if drops {
+      ann = slow.connect()
+      _ = reply_to(edit slow, ann, resume_line)
+    }
+
+    for line in [Caller { client: ann }.line_for(:shove(shove), 0), "end"] {
+      expect reply_to(edit slow, ann, line) == reply_to(edit quick, twin, line)
+    }
   }
 }

@@ -12,6 +12,11 @@ const own_weight = 3
 // Makes the shove and the swims of the pod whose turn it is, and leaves the turn to be ended. It
 // has no clock and no random numbers, so the same position always gets the same moves.
 pub fn make_moves(edit game: Race, pod: Pod, level: Level) -> List<Event> uses nothing {
+  proved require game.turn == pod and game.may_shove
+  claim never panics  // So none of its moves is ever refused.
+  claim game.turn == pod and game.day == old game.day and game.pods == old game.pods
+  claim every whale: Whale { whale.pod == pod or game.is_unmoved(old game, whale) }
+
   var events = List<Event>()
   whales = game.swimmers(pod).sorted_by(whale => match level {
     :easy => (0, whale.number)
@@ -20,7 +25,7 @@ pub fn make_moves(edit game: Race, pod: Pod, level: Level) -> List<Event> uses n
 
   chosen = match level {
     :easy => easy_shove(game.sea, whales)
-    :hard => best_shove(game.sea, after => lead(after, pod))
+    :hard => hard_shove(game.sea, pod)
   }
 
   if chosen is some(shove) {
@@ -29,7 +34,13 @@ pub fn make_moves(edit game: Race, pod: Pod, level: Level) -> List<Event> uses n
     })
   }
 
-  for whale in whales {
+  for at, whale in whales {
+    invariant game.turn == pod and game.day == old game.day and game.pods == old game.pods
+    invariant every other: Whale { other.pod == pod or game.is_unmoved(old game, other) }
+    invariant every later in whales[at..] {
+      game.sea.whales.has(later) and not game.swum.has(later)
+    }
+
     place = match level {
       :easy => easy_swim(game.sea, whale)
       :hard => hard_swim(game.sea, whale)
@@ -44,7 +55,7 @@ pub fn make_moves(edit game: Race, pod: Pod, level: Level) -> List<Event> uses n
 
 // The allowed shove that adds most to `worth`, if any adds to it. A tie goes to the first floe, and
 // then to north, east, south and west.
-fn best_shove(now: Sea, worth: fn(Sea) -> Int) -> Shove? {
+inline fn best_shove(now: Sea, worth: fn(Sea) -> Int) -> Shove? {
   var best: Shove? = none, most = worth(now)
   for floe in 0..now.ice.pack.floes.size {
     for direction in Direction.all {
@@ -63,11 +74,32 @@ fn best_shove(now: Sea, worth: fn(Sea) -> Int) -> Shove? {
 
 // `whales` is in order of number.
 fn easy_shove(now: Sea, whales: [Whale]) -> Shove? {
+  proved require every whale in whales { now.whales.has(whale) }
+  claim never panics
+  claim if result is some(shove) { now.may_shove(shove.floe, shove.direction) }
+
   stuck = try whales.first_where(whale => is_stuck(now, whale))
   best_shove(now, after => headway(after, stuck))
 }
 
 fn easy_swim(now: Sea, whale: Whale) -> Cell? {
+  proved require now.whales.has(whale)
+  claim never panics
+
+  // A whale stays only if it's in open water, and can't get any farther east.
+  claim (result is none)
+    == (now.ice.is_open(now.whales[whale]) and every cell: Cell {
+      if now.may_swim(whale, cell) { cell.column <= now.whales[whale].column }
+    })
+
+  claim if result is some(to) {
+    now.may_swim(whale, to) and every other: Cell {
+      if now.may_swim(whale, other) {
+        other.column < to.column or (other.column == to.column and other.row >= to.row)
+      }
+    }
+  }
+
   if is_stuck(now, whale) and not now.is_under_ice(whale) { none } else { best_place(now, whale) }
 }
 
@@ -83,6 +115,13 @@ fn headway(now: Sea, whale: Whale) -> Int {
 
 fn is_stuck(now: Sea, whale: Whale) -> Bool { headway(now, whale) == 0 }
 
+fn hard_shove(now: Sea, pod: Pod) -> Shove? {
+  claim never panics
+  claim if result is some(shove) { now.may_shove(shove.floe, shove.direction) }
+
+  best_shove(now, after => lead(after, pod))
+}
+
 // A pod's own outlook, less that of its average rival, on a scale that needs no fractions.
 fn lead(now: Sea, pod: Pod) -> Int {
   ahead = Outlook(now.ice)
@@ -97,6 +136,10 @@ fn lead(now: Sea, pod: Pod) -> Int {
 
 // A whale in open water stays there, unless it can swim to somewhere better.
 fn hard_swim(now: Sea, whale: Whale) -> Cell? {
+  proved require now.whales.has(whale)
+  claim never panics
+  claim if result is some(to) { now.may_swim(whale, to) }
+
   ahead = Outlook(now.ice)
   from = now.whales[whale]
   place = try now.breathing_places(whale).max_by(cell => merit(ahead, cell))

@@ -69,7 +69,7 @@ spec fn Race.is_turn_fresh(self) -> Bool { @may_shove and @swum.is_empty() }
 
 // Whether the turn is the one that follows `pod`'s on `day`. That's the next pod's if there is one,
 // or else the first pod's on the next day, unless the race is over.
-spec fn Race.is_turn_after(self, pod: Pod, day: Day) -> Bool {
+pub spec fn Race.is_turn_after(self, pod: Pod, day: Day) -> Bool {
   if any later in @pods { Int(later) > Int(pod) } {
     @day == day
       and @turn is some(next)
@@ -210,7 +210,7 @@ spec fn Race.has_surfaced(self, whale: Whale, to: Cell, day: Day) -> Bool {
   }
 }
 
-spec fn Race.is_unmoved(self, before: Race, whale: Whale) -> Bool {
+pub spec fn Race.is_unmoved(self, before: Race, whale: Whale) -> Bool {
   @sea.whales.get(whale) == before.sea.whales.get(whale)
     and @arrivals.get(whale) == before.arrivals.get(whale)
 }

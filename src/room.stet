@@ -66,6 +66,13 @@ pub type Room {
     (@race is some(game) and game.pods.has(pod)) == any member in @members { member.pod == pod }
   }
 
+  // A computer's turn is never found half played.
+  claim if @race is some(game) and not game.may_shove {
+    every member in @members {
+      member.player is :person(_) or member.pod != game.turn or game.turn is none
+    }
+  }
+
 spec fn Member.is_apart_from(self, other: Member) -> Bool {
   (not @is_person() or @player != other.player)
     and @name != other.name
@@ -127,6 +134,18 @@ pub fn Room.join(edit self, client: ClientId, name: Name, now: MonotonicTime) ->
 }
 
 pub fn Room.add_computer(edit self, name: Str, level: Level, now: MonotonicTime) -> List<Message> {
+  claim succeeds
+    == (not (old self).is_racing()
+      and Name.of(name) is some(valid)
+      and (old self).may_seat(valid, now))
+  claim if succeeds and Name.of(name) is some(valid) {
+    @members == old @members + [Member { player: :computer(level), name: valid, pod: none }]
+  } else {
+    @members == old @members
+  }
+
+  claim identical(@race, old @race)
+
   if @is_racing() { fail Refusal.race_is_on }
   @seat(:computer(level), command.parse_name(name), now)
 }
@@ -167,6 +186,15 @@ pub fn Room.leave(edit self, client: ClientId) -> List<Message> {
 }
 
 pub fn Room.remove_computer(edit self, name: Str) -> List<Message> {
+  claim succeeds
+    == (not (old self).is_racing()
+      and any member in old @members { member.name == name and member.player is :computer(_) })
+  claim if fails { identical(self, old self) }
+  claim if succeeds {
+    @members.map(member => member.name)
+      == (old @members).map(member => member.name).filter(other => other != name)
+  }
+
   if @is_racing() { fail Refusal.race_is_on }
   @unseat(
     @members.first_where(member => member.name == name and not member.is_person())
@@ -176,6 +204,8 @@ pub fn Room.remove_computer(edit self, name: Str) -> List<Message> {
 
 fn Room.unseat(edit self, leaver: Member) -> List<Message> {
   proved require @members.has(leaver)
+  claim @members.map(member => (member.name, member.player))
+    == (old @members).filter(member => member != leaver).map(member => (member.name, member.player))
 
   farewell = @tell_all("{leaver.name} leaves.\n")
   @members.retain(member => member.name != leaver.name)
@@ -244,6 +274,11 @@ pub fn Room.resume(
 
   claim if succeeds {
     any member in @members { member.client() == client }
+  }
+
+  // Nobody takes over a computer.
+  claim every at, before in old @members {
+    if before.player is :computer(_) { @members[at].player == before.player }
   }
 
   if not @is_racing() { fail Refusal.wrong_key }
@@ -408,19 +443,53 @@ pub fn Room.end_turn(edit self, client: ClientId) -> List<Message> {
 // Plays each computer's turn as it comes, so the race never waits for one. If there's no person
 // left, the room is about to go, and nobody would see it.
 pub fn Room.play_computers(edit self) -> List<Message> {
+  claim @members == old @members
+  claim not @is_computers_turn() or every member in @members { member.player is :computer(_) }
+  claim if not (old self).is_computers_turn() { identical(self, old self) }
+  claim @has_left_people_alone(old self)
+
   var messages = List<Message>()
   while @has_person() and @moving_computer() is some((pod, level)) {
-    moves = computer.make_moves(edit @game(), pod, level)
-    messages += @announce(moves)
-    if not @game().swimmers(pod).is_empty() {
-      messages += @tell_all("{@players()[pod]} ends the turn.\n")
-    }
+    invariant @members == old @members and @has_left_people_alone(old self)
 
-    ending = @game().end_turn(pod) catch _ { panic("a pod couldn't end its own turn") }
-    messages += @announce(ending)
+    messages += @play_computer(pod, level)
   }
 
   messages
+}
+
+spec fn Room.is_computers_turn(self) -> Bool {
+  @race is some(game)
+    and game.turn is some(pod)
+    and any member in @members { member.pod == pod and member.player is :computer(_) }
+}
+
+// Whether each person's whales are where they were, and have scored what they had.
+spec fn Room.has_left_people_alone(self, earlier: Room) -> Bool {
+  before = earlier.race else return @race is none
+  @race is some(after) and every whale: Whale {
+    if any member in @members { member.pod == whale.pod and member.player is :person(_) } {
+      after.is_unmoved(before, whale)
+    }
+  }
+}
+
+fn Room.play_computer(edit self, pod: Pod, level: Level) -> List<Message> {
+  proved require @race is some(game) and game.turn == pod and game.may_shove
+  claim @members == old @members
+  claim old @race is some(before)
+    and @race is some(after)
+    and after.is_turn_after(pod, before.day)
+    and after.may_shove
+    and every whale: Whale { whale.pod == pod or after.is_unmoved(before, whale) }
+
+  edit game = @game()
+  moves = computer.make_moves(edit game, pod, level)
+  has_idle_whale = not game.swimmers(pod).is_empty()
+  ending = game.end_turn(pod) catch _ { panic("a pod couldn't end its own turn") }
+  var messages = @announce(moves)
+  if has_idle_whale { messages += @tell_all("{@players()[pod]} ends the turn.\n") }
+  messages + @announce(ending)
 }
 
 // The pod whose turn it is, and its level, if a computer plays it.

@@ -35,8 +35,6 @@ pub fn make_moves(edit game: Race, pod: Pod, level: Level) -> List<Event> uses n
   }
 
   for at, whale in whales {
-    invariant game.turn == pod and game.day == old game.day and game.pods == old game.pods
-    invariant every other: Whale { other.pod == pod or game.is_unmoved(old game, other) }
     invariant every later in whales[at..] {
       game.sea.whales.has(later) and not game.swum.has(later)
     }

@@ -1,6 +1,6 @@
 # Room to Breathe
 
-A race of narwhals under pack ice, for one to four players, over TCP. Shove whole floes to open breathing cracks for your own pod, and to close those ahead of your rivals.
+A race of narwhals under pack ice, for one to four players, over TCP. All but one of them can be computers. Shove whole floes to open breathing cracks for your own pod, and to close those ahead of your rivals.
 
 ## Running it
 
@@ -36,6 +36,8 @@ After that shove, the north-west corner of the map is:
 |-|-|
 | `join ROOM NAME` | Enters a room, which is made if it's new |
 | `resume ROOM KEY` | Takes your place in a race again, on a new connection |
+| `add NAME [easy\|hard]` | Seats a computer in your room, easy by default |
+| `remove NAME` | Takes a computer out of your room |
 | `start [SEA]` | Races everyone in the room, on a random sea or one numbered 0 to 999999 |
 | `look [NAME]` | Shows the map, and where your pod or a rival's can breathe |
 | `shove FLOE WAY` | Nudges a floe north, east, south or west. The first letter will do |
@@ -45,6 +47,24 @@ After that shove, the north-west corner of the map is:
 | `leave`, `quit`, `help` | Leaves the room, leaves the server, or lists the rules |
 
 A refused command is answered by a line that begins with `No:`, and changes nothing.
+
+## Computer rivals
+
+Between races, anyone in a room can type `add hal` or `add ivy hard` to seat a computer, and `remove hal` to take it out. A computer takes a name and one of the four places, and has its turn in the order of joining. It stays from race to race, until the room's last person leaves.
+
+It plays by the same rules as you, as soon as its turn comes, and you hear its moves as you would anyone's. It never uses chance, so the same sea, seats and moves give the same race. If everyone who was racing has left but somebody is watching, the computers play the race out.
+
+A whale's *best place* is the easternmost that it may swim to, and the northernmost in a tie. It's *stuck* if it has no place in a column east of its own.
+
+**Easy** plays exactly so:
+1. If a whale is stuck, it takes the lowest-numbered such whale, and makes the allowed shove that puts that whale's best place farthest east. Ties go to the first floe in the alphabet, then north, east, south, west. If no whale is stuck, or no shove frees that one, it doesn't shove.
+2. Its whales go in order of number, each to its best place at that moment. One that's then stuck stays, unless it's under the ice.
+
+**Hard** looks two swims ahead. A whale's *outlook* is the farthest column that it could get to in one swim, plus the farthest in two, if the ice stayed as it is and no other whale were in its way. The bay counts as column 26.
+1. It tries every allowed shove, and makes the one that does most to raise its own pod's outlook and lower its rivals', if any does. Its own counts three times as much as the average rival's.
+2. Its whales go from the easternmost back. Each enters the bay if it can, and otherwise takes the place with the best outlook, then the easternmost, then the northernmost. That may be where it is already.
+
+In two-pod races on seas 0 to 99, once in each seat, hard beats a player who follows easy's rule in 187 of the 200.
 
 ## If you lose your connection
 
@@ -91,19 +111,28 @@ Turns and their clock run while you're away. After the length of a turn you forf
 - A room accepts a resume exactly when a race is on, the key is one of its players', and that player has a resume left this minute. The new connection takes that player's place, and nobody else's.
 - A room finds a player to have been away too long only after the length of a turn, and never with all their whales home. It always finds a turn or an absence that has run out, if there's one.
 
+**Computers**
+- A computer's shove and swims are never refused, and choosing them can't panic. The race applies them by the same rules as a person's. Its turn moves no other pod's whale, and then passes to the pod that's next.
+- A room that's asked to play its computers goes on until the turn is a person's or the race is over, as long as it has a person in it. It does nothing if the turn is a person's already.
+- An easy computer's choice for a whale is its best place, or to stay exactly when it's stuck in open water.
+- A room adds a computer exactly when no race is on, the name is valid and a person of that name could join. It removes one exactly when no race is on and a computer has that name, and everyone else stays.
+- A computer has no key and is never away, and no resume takes its place.
+
 **Where the proofs stop.** They're about the rules in a race, and about how a room applies them. They don't cover the code around those, or show that a call ends. So these are only tested:
 - Reading a line, and passing it on under the right player's name to the right room.
 - Whether a connection's ending makes its player away or makes them leave, and closing a connection that has been replaced.
 - That keys are random, and that each is shown only to its player.
 - Starting the clocks and acting on them, which of two that have run out comes first, and sending away those who are still absent when a race ends.
+- Asking a room to play its computers after each change, and ending the room when its last person leaves.
+- Which shove a computer picks, the order of its whales, where a hard one swims, and how well and how fast it plays. That it uses no clock and no random numbers is checked by the compiler.
 - The hour of silence, and the numbers in the limits on connections, joins, resumes and players who are away.
 - The layout of new seas, and which one a race is on.
 - The map and the messages, including the places, shoves and scores as they're printed.
 
 It's checked at run time that a new floe or whale is put on clear water, and that no connection is in a room twice.
 
-test/play.py plays whole races against a separate referee written from the rules above, including rough ones in which whales are left under the ice and players hang up, resume and drop out. test/fill.py fills the server with 1,000 players, and 1,000 more who are away.
+test/play.py plays whole races against a separate referee written from the rules above, including rough ones in which whales are left under the ice and players hang up, resume and drop out. test/fill.py fills the server with 1,000 players, and 1,000 more who are away. test/computers.py has the same referee check 260 races with computers, compares easy's moves with its rule, and counts hard's wins. test/busy.py times a `look` while 50 rooms each race three hard computers.
 
 ## Where things are
 
-The rules use no network and no clock. Each of these files in src/ builds on those before it: **grid** (cells), **chart** (land and routes), **pack** (floes), **ice** (frost), **sea** (whales) and **race** (turns and scores). **generate** lays out a new sea, and **drawing** and **report** show a race. **command** parses a line, **resume_key** makes a player's key, **room** and **lobby** hold the players, and **talk** handles a connection.
+The rules use no network and no clock. Each of these files in src/ builds on those before it: **grid** (cells), **chart** (land and routes), **pack** (floes), **ice** (frost), **sea** (whales) and **race** (turns and scores). **generate** lays out a new sea, and **drawing** and **report** show a race. **command** parses a line, **outlook** and **computer** choose a computer's moves, **resume_key** makes a player's key, **room** and **lobby** hold the players, and **talk** handles a connection.

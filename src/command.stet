@@ -43,9 +43,13 @@ pub const help_text: Str = """
   - You can't leave any whale without open water in reach.
   - A crack one cell wide freezes after two nights unused. Floes crush new ice.
   If you lose your connection, you have the length of a turn to resume your race.
+  A computer takes one of a room's four places, and plays by the same rules. An
+  easy one shoves only when it's stuck. A hard one also shoves to close your way.
   Commands:
     join ROOM NAME   enter a room, which is made if it's new
     resume ROOM KEY  get back into your race, with the key given as it started
+    add NAME [LEVEL] seat a computer between races, easy (the default) or hard
+    remove NAME      take a computer out of the room, between races
     start [SEA]      race everyone in the room, on a random sea or a numbered one
     look [NAME]      show the map, and where your pod or a rival's can breathe
     shove FLOE WAY   as in shove K east, or shove k e

@@ -69,7 +69,8 @@ test "a mistyped, blank or overlong line doesn't end the connection, but quit do
     _ = receive("ann")
     expect send("ann", "dive\n \n{"x".repeat(5000)}\n")
       == "No: that isn't a command. Type help.\nNo: that line is too long.\n"
-    expect send("ann", "help\n").contains(each("join ROOM NAME", "resume ROOM KEY"))
+    expect send("ann", "help\n")
+      .contains(each("join ROOM NAME", "resume ROOM KEY", "add NAME", "remove NAME"))
 
     reply = write_bytes("ann", "quit\nhelp\n", 1s)
     expect reply.bytes() == "Goodbye.\n"

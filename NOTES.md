@@ -1,7 +1,9 @@
 # Notes
 
 ## Open questions about the spec
-None.
+- **Should somebody who can't keep up hear everything that's said?** The ticket tells the whole room, with no limit, but then a flood of talk would drop a racer, against rule 9. Taken as no: they miss the talk, and nobody is told. The alternative is a limit on how often a person may talk, which would refuse lines that everyone could have heard.
+- **May a racer say their own key?** The ticket takes any plain text, but that would show it to the room, against rule 10. Taken as no. The alternative is to leave it to the player.
+- **Are Unicode's line separators and direction marks plain text?** Taken as yes, since the ticket doesn't list them as control characters. A line ends only at a line feed, but a client that obeys them could draw it oddly.
 
 ## Rules that must always hold
 1. Floes keep their shapes, and never overlap each other or land.
@@ -18,6 +20,8 @@ None.
 12. A computer obeys every rule that I do, moves only its own pod, and never holds up a race.
 13. The same sea, the same seats and the same moves by the people give the same race.
 14. Nobody can take over or remove a computer during a race, and no room outlasts its last person.
+15. What I say is heard only in my room, as one line that begins with my own name.
+16. Talking is no move. It doesn't use up my shove or a swim, or give anyone more time for a turn.
 
 ## Other rules
 - A floe pushes those that are in its way, and slides past any that are alongside or behind.
@@ -44,12 +48,15 @@ None.
 - Computers stay from race to race, and go with the room when its last person leaves. Somebody who's away hasn't left. If only a watcher remains, the computers play the race out.
 - In two-pod races on seas 0 to 99, once in each seat, a hard computer wins at least 170 of the 200 outright against a player who follows easy's rule.
 - With 50 rooms each racing three hard computers as fast as their people can type `end`, a `look` in another room is answered within a second.
+- What's said is all that follows the word `say`, less the spaces at either end. It has to be UTF-8 with nothing from U+0000 to U+001F or U+007F to U+009F, so a tab is refused even at an end. Missing or unfit text is refused for that reason even outside a room.
+- Somebody misses another's talk if it would put them more than 32 KB behind, in a race or not, and hears talk again once they catch up. They still get all other news, and their own words, in order.
+- While a race is on, `say` refuses text that has the speaker's own key in it, in any case.
 - A finished race can be looked at until the next starts or one of its players leaves. That includes a computer that's removed, and a player who was away and leaves as the race ends.
 - A whale that comes up by itself takes the place that's fewest rows and columns away, then the westernmost, then the northernmost. If that's in the bay, it scores.
 - Where whales share a cell, the map draws one of them, from the marked pod if it can. The lines below the map place them all.
 - If whales leave no room for a floe's letter, a line below the map names it and its cells.
 - A mistyped line, or one over 256 bytes, is refused and the connection stays open.
-- The server takes 1,000 connections, or fewer if it's short of file descriptors, which it logs as it starts. It drops one that's silent for an hour, that reads nothing for a minute while output waits, or that falls 64 KB behind.
+- The server takes 1,000 connections, or fewer if it's short of file descriptors, which it logs as it starts. It drops one that's silent for an hour, that reads nothing for a minute while output waits, or that falls 64 KB behind, not counting others' talk.
 - The hour of silence doesn't count for a player or a watcher while a race is on in their room, and starts afresh when that race ends.
 - When the server is full, a newcomer takes the place of a connection that has never typed anything. That one has five seconds' grace, unless many have just arrived.
 - A connection that begins as a web request does is closed, so that a web page can't play.

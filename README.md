@@ -44,9 +44,16 @@ After that shove, the north-west corner of the map is:
 | `try FLOE WAY` | Shows you what that shove would do, without making it |
 | `swim WHALE CELL` | Swims whale 1, 2 or 3 to a cell |
 | `end` | Ends your turn, which also ends once all your whales have swum |
+| `say TEXT` | Tells everyone in your room, as in `ann says: TEXT` |
 | `leave`, `quit`, `help` | Leaves the room, leaves the server, or lists the rules |
 
 A refused command is answered by a line that begins with `No:`, and changes nothing.
+
+## Talking
+
+Any person in a room can type `say good luck` at any time, even while watching. Everyone who's there hears one line, `ann says: good luck`. It's no move, and the turn's clock runs on. The text can be in any script, in UTF-8, but can't have a control character such as a tab, and the whole line has to fit in 256 bytes.
+
+Nothing that's said is kept, so somebody who's away or joins later never hears it. Computers don't answer.
 
 ## Computer rivals
 

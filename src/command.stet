@@ -12,6 +12,13 @@ fn is_name(word: Str) -> Bool {
   1 <= word.size <= 16 and word.bytes.all(byte => byte is 'a'..='z' | '0'..='9')
 }
 
+// Other players see this too. With a control character, it could pass for a line of its own.
+pub type Remark = Text where is_plain(it)
+
+fn is_plain(text: Str) -> Bool {
+  text.char_list().all(char => Int(char) is not 0..=0x1f | 0x7f..=0x9f)
+}
+
 pub type Level = easy | hard
 
 pub data Shove { floe: FloeId, direction: Direction }
@@ -25,6 +32,7 @@ pub type Command =
   | join(room: Name, name: Name)
   | resume(room: Text, key: Text)
   | leave
+  | say(Remark)
   | add(name: Text, level: Level)  // The room checks the name, once it knows that no race is on.
   | remove(name: Text)
   | start(Seed?)
@@ -56,6 +64,7 @@ pub const help_text: Str = """
     try FLOE WAY     see what a shove would do, without making it
     swim WHALE CELL  as in swim 1 c5
     end              end your turn, which also ends once every whale has swum
+    say TEXT         tell everyone in your room, as in say good luck
     leave            leave the room, and give up the race
     help, quit
 
@@ -63,6 +72,10 @@ pub const help_text: Str = """
 
 // Reads a line in any mix of upper and lower case.
 pub fn parse(line: [u8]) -> Command fails Refusal {
+  if line.words().first() is some(verb) and verb.equals_no_case_ascii("say") {
+    return :say(parse_remark(line.trim_start()[verb.size..]))
+  }
+
   text = line.lower_ascii().into_text() else fail Refusal.unknown_command
   match text.words().list() {
     ["help"] => :help
@@ -91,6 +104,13 @@ pub fn parse(line: [u8]) -> Command fails Refusal {
 }
 
 pub fn parse_name(word: Str) -> Name { Name.of(word) else fail Refusal.bad_name }
+
+fn parse_remark(typed: [u8]) -> Remark fails Refusal {
+  words = typed.trim_chars(" ")
+  if words.is_empty() { fail Refusal.nothing_to_say }
+  text = words.utf8() else fail Refusal.not_plain_text
+  Remark.of(text) else fail Refusal.not_plain_text
+}
 
 fn parse_seed(word: Str) -> Seed? { Seed.of(try word.parse_digits(10)) }
 
@@ -132,10 +152,29 @@ expect parse("swim 3 B1") == :swim(Swim { pod: none, number: 3, to: Cell { colum
 expect parse("swim &3 b1") is :swim(Swim { pod: some(:second), number: 3, .. })
 expect parse(each("swim 1", "swim 0 a1", "swim 4 a1", "swim @ a1", "swim 1 k1")) fails :bad_swim
 expect parse([0xff]) fails :unknown_command
+expect parse(each("say Zoë,  say 好", " \tSaY   Zoë,  say 好  ")) == :say("Zoë,  say 好")
+expect parse(each("say", " SAY   ")) fails :nothing_to_say
+expect parse(each("say\thi", "say \thi", "say hi\t", "say hi\r", "say \t")) fails :not_plain_text
+expect parse(each("sayhi", "says hi", "sa y")) fails :unknown_command
+
+test "say refuses just the control characters" {
+  code = each(0..0x200)
+  text = "a{Char.of(u32(code)) else panic("not a character")}b"
+  if code < 32 or 127 <= code < 160 {
+    expect parse("say {text}") fails :not_plain_text
+  } else {
+    expect parse("say {text}") is :say(remark) and remark == text
+  }
+}
+
+test "say refuses a cut-off character, an overlong line feed and a surrogate" {
+  bytes = each<List<u8>>([0xc3], [0xc0, 0x8a], [0xed, 0xa0, 0x80], [0x9b])
+  expect parse(concat(["say a", bytes])) fails :not_plain_text
+}
 
 test "no line makes the parser panic" (verb: Size, first: Text, second: Text) {
   _ = parse(
-    "{["join", "start", "look", "shove", "swim", "resume", "add"][verb % 7]} {first} {second}"
+    "{["join", "start", "look", "shove", "swim", "resume", "add", "say"][verb % 8]} {first} {second}"
   ) catch _ {
     :help
   }

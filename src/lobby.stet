@@ -101,6 +101,7 @@ pub fn Lobby.run(edit self, edit tx: Tx, client: ClientId, request: Command) fai
     :join(room_name, name) => @join(edit tx, client, room_name, name)
     :resume(room, key) => @resume(edit tx, client, room, key)
     :leave => @leave(edit tx, client, @room_of(client))
+    :say(remark) => @deliver(edit tx, @rooms.at(@room_of(client)).say(client, remark))
     :add(name, level) => @change_room(
       edit tx,
       @room_of(client),

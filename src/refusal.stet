@@ -15,6 +15,8 @@ pub table Refusal   | message: Str {
   bad_add           | "name a computer, as in add NAME [easy|hard]."
   bad_remove        | "name a computer, as in remove NAME."
   no_such_computer  | "no computer here has that name."
+  nothing_to_say    | "give some words, as in say good luck."
+  not_plain_text    | "say takes plain text only."
   no_such_floe      | "there's no such floe."
   blocked_by_land   | "land blocks that shove, and nothing moves."
   strands_a_whale   | "that shove would leave a whale with no open water in reach."

@@ -1,6 +1,6 @@
 // A few players who race together. Each method returns what they should be told.
 import rate_limit { Window, WindowLimit }
-import ./command { Level, Name, Shove, Swim }
+import ./command { Level, Name, Remark, Shove, Swim }
 import ./computer
 import ./generate { PodCount, Seed }
 import ./race { Event, Race }
@@ -362,6 +362,10 @@ pub fn Room.preview(self, client: ClientId, shove: Shove) -> List<Message> {
     + "That's only a try. Nothing moves until {report.news(event, @players())}"
     + report.prompt(@game(), @players(), pod)
   [Message { to: client, text }]
+}
+
+pub fn Room.say(self, client: ClientId, remark: Remark) -> List<Message> {
+  @tell_all("{@member(client).name} says: {remark}\n")
 }
 
 // Whether it's the turn of this client's own pod.

@@ -49,7 +49,7 @@
 - In two-pod races on seas 0 to 99, once in each seat, a hard computer wins at least 170 of the 200 outright against a player who follows easy's rule.
 - With 50 rooms each racing three hard computers as fast as their people can type `end`, a `look` in another room is answered within a second.
 - What's said is all that follows the word `say`, less the spaces at either end. It has to be UTF-8 with nothing from U+0000 to U+001F or U+007F to U+009F, so a tab is refused even at an end. Missing or unfit text is refused for that reason even outside a room.
-- Somebody misses another's talk if it would put them more than 32 KB behind, in a race or not, and hears talk again once they catch up. They still get all other news, and their own words, in order.
+- Somebody who can't keep up misses whole lines of others' talk, in a race or not. Talk waits while it would leave over 16 KB on its way to them, and is left out after a quarter of a second of that, or if 64 KB of it is waiting. They still get all other news, and their own words, in order.
 - While a race is on, `say` refuses text that has the speaker's own key in it, in any case.
 - A finished race can be looked at until the next starts or one of its players leaves. That includes a computer that's removed, and a player who was away and leaves as the race ends.
 - A whale that comes up by itself takes the place that's fewest rows and columns away, then the westernmost, then the northernmost. If that's in the bay, it scores.

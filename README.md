@@ -55,6 +55,8 @@ Any person in a room can type `say good luck` at any time, even while watching. 
 
 Nothing that's said is kept, so somebody who's away or joins later never hears it. Computers don't answer.
 
+If a flood of talk comes faster than you can take it, you miss some of it. You still get all the news of the race, and you aren't dropped.
+
 ## Computer rivals
 
 Between races, anyone in a room can type `add hal` or `add ivy hard` to seat a computer, and `remove hal` to take it out. A computer takes a name and one of the four places, and has its turn in the order of joining. It stays from race to race, until the room's last person leaves.
@@ -142,4 +144,4 @@ test/play.py plays whole races against a separate referee written from the rules
 
 ## Where things are
 
-The rules use no network and no clock. Each of these files in src/ builds on those before it: **grid** (cells), **chart** (land and routes), **pack** (floes), **ice** (frost), **sea** (whales) and **race** (turns and scores). **generate** lays out a new sea, and **drawing** and **report** show a race. **command** parses a line, **outlook** and **computer** choose a computer's moves, **resume_key** makes a player's key, **room** and **lobby** hold the players, and **talk** handles a connection.
+The rules use no network and no clock. Each of these files in src/ builds on those before it: **grid** (cells), **chart** (land and routes), **pack** (floes), **ice** (frost), **sea** (whales) and **race** (turns and scores). **generate** lays out a new sea, and **drawing** and **report** show a race. **command** parses a line, **outlook** and **computer** choose a computer's moves, **resume_key** makes a player's key, **room** and **lobby** hold the players, **outbox** holds what each has yet to be sent, and **talk** handles a connection.

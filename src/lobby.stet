@@ -2,19 +2,16 @@
 // change runs on a draft, so if it's refused or panics, the state stays as it was.
 import shared_state { SharedState, Table, Tx, Visitor }
 import tasks
-import ./command { Command, Name }
+import ./command { Command, Name, Remark }
 import ./generate { Seed }
+import ./outbox { Kind, Outbox }
 import ./refusal { Refusal }
 import ./room { ClientId, Message, Room }
 
-const max_outbox_size = 64 << 10  // A client that falls further behind than this is disconnected.
 const max_away = 1000
 const output_added = tasks.Notify.new()
 
-// If `is_last` is set, the connection ends once `text` has been sent.
-pub data Outbox { text: Text = "", is_last: Bool = false }
-
-data Client { outbox: Outbox = Outbox {}, room: Name? = none }
+data Client { outbox: Outbox = Outbox(), room: Name? = none }
 
 pub shared port Shared = SharedState<Lobby>
 
@@ -101,7 +98,7 @@ pub fn Lobby.run(edit self, edit tx: Tx, client: ClientId, request: Command) fai
     :join(room_name, name) => @join(edit tx, client, room_name, name)
     :resume(room, key) => @resume(edit tx, client, room, key)
     :leave => @leave(edit tx, client, @room_of(client))
-    :say(remark) => @deliver(edit tx, @rooms.at(@room_of(client)).say(client, remark))
+    :say(remark) => @say(edit tx, client, remark)
     :add(name, level) => @change_room(
       edit tx,
       @room_of(client),
@@ -170,21 +167,25 @@ fn Lobby.leave(edit self, edit tx: Tx, client: ClientId, room_name: Name) {
   @clients.at_to_edit(client).room = none
 }
 
+// The speaker's own line is the reply to their command, so it's news.
+fn Lobby.say(edit self, edit tx: Tx, client: ClientId, remark: Remark) {
+  for message in @rooms.at(@room_of(client)).say(client, remark) {
+    @tell(edit tx, message.to, message.text, if message.to == client { :news } else { :talk })
+  }
+}
+
 fn Lobby.deliver(edit self, edit tx: Tx, messages: [Message]) {
   for message in messages { @tell(edit tx, message.to, message.text) }
 }
 
-pub fn Lobby.tell(edit self, edit tx: Tx, client: ClientId, text: Str) {
-  edit outbox = @clients.at_to_edit(client).outbox
-  if outbox.is_last { return }
-  outbox.is_last = outbox.text.size + text.size > max_outbox_size
-  outbox.text.add(if outbox.is_last { "You fell too far behind. Goodbye.\n" } else { text })
+pub fn Lobby.tell(edit self, edit tx: Tx, client: ClientId, text: Str, kind: Kind = :news) {
+  @clients.at_to_edit(client).outbox.add(kind, text)
   tx.wake_all(output_signal(client))
 }
 
 fn Lobby.tell_last(edit self, edit tx: Tx, client: ClientId, text: Str) {
   @tell(edit tx, client, text)
-  @clients.at_to_edit(client).outbox.is_last = true
+  @clients.at_to_edit(client).outbox.close()
 }
 
 // Wakes a client's task when something is added to its outbox.
@@ -195,8 +196,10 @@ pub fn Lobby.last_raced(self, client: ClientId, now: MonotonicTime) -> Monotonic
   @rooms.at(try @clients.at(client).room).last_raced(now)
 }
 
-pub fn Lobby.has_output(self, client: ClientId) -> Bool { @clients.at(client).outbox.text != "" }
+pub fn Lobby.has_output(self, client: ClientId) -> Bool {
+  not @clients.at(client).outbox.pieces.is_empty()
+}
 
 pub fn Lobby.take_outbox(edit self, client: ClientId) -> Outbox {
-  replace(edit @clients.at_to_edit(client).outbox, Outbox {})
+  replace(edit @clients.at_to_edit(client).outbox, Outbox())
 }

@@ -1,11 +1,14 @@
 import ./command { Level }
 
+fn Outbox.text(self) -> Text { @pieces.map(piece => piece.text).join("") }
+
 test "an outbox that overflows ends with a goodbye" {
   var lobby = Lobby { turn_limit: 60s }, tx = Tx.for_test()
   client = lobby.connect()
   for _ in 0..100 { lobby.tell(edit tx, client, "x".repeat(1024)) }
-  expect lobby.take_outbox(client)
-    == Outbox { text: "x".repeat(64 << 10) + "You fell too far behind. Goodbye.\n", is_last: true }
+  outbox = lobby.take_outbox(client)
+  expect outbox.text() == "x".repeat(64 << 10) + "You fell too far behind. Goodbye.\n"
+  expect outbox.is_last
 }
 
 test "the clock doesn't end a turn that began after it looked, or mind a room that's gone" {
@@ -31,6 +34,7 @@ type Action =
   | remove(Level)
   | start
   | look
+  | say
   | shove(u8)
   | swim(u8)
   | end
@@ -49,6 +53,7 @@ fn Caller.line_for(self, action: Action, who: Guest) -> Text {
     :remove(level) => "remove {level.name}{who}"
     :start => "start 1"
     :look => "look p0"
+    :say => "say {"x".repeat(252)}"
     :shove(n) => "shove {Char('a' + n / 4 % 14)} {"nesw"[n % 4..n % 4 + 1]}"
     :swim(n) => "swim {1 + n % 3} {Char('a' + n / 3 % 10)}{1 + n / 30 % 2}"
     :end => "end"
@@ -63,7 +68,7 @@ fn resume_line_in(news: Str) -> Text? {
 fn perform(edit lobby: Lobby, edit tx: Tx, edit callers: [Caller], who: Guest, action: Action) {
   edit caller = callers[who]
   previous = caller.client
-  if resume_line_in(lobby.clients.at(previous).outbox.text) is some(line) {
+  if resume_line_in(lobby.clients.at(previous).outbox.text()) is some(line) {
     caller.resume_line = line
   }
 
@@ -93,8 +98,9 @@ test "no order of commands panics, or leaves anything behind" (steps: List<(Gues
   expect lobby.clients.is_empty() and lobby.rooms.is_empty()
 }
 
-// A racer who falls too far behind is disconnected, so that mustn't be up to anyone else.
-test "whatever the others type, and however often, a racer is sent only a few screens at once" (
+// A racer who falls too far behind is disconnected, so that mustn't be up to anyone else. Talk
+// doesn't count toward that.
+test "whatever the others type, and however often, a racer gets only a few screens of news at once" (
   racer: Guest,
   computer: Level?,
   script: List<(Guest, Action)>,
@@ -111,16 +117,16 @@ test "whatever the others type, and however often, a racer is sent only a few sc
   }
 
   perform(edit lobby, edit tx, edit callers, racer, :start)
-  var sent = lobby.take_outbox(callers[racer].client).text.size
+  var sent = lobby.take_outbox(callers[racer].client).text().size
   loop {
     for (who, action) in script {
       if who != racer { perform(edit lobby, edit tx, edit callers, who, action) }
     }
 
-    news = lobby.take_outbox(callers[racer].client).text
-    sent += news.size
+    news = lobby.take_outbox(callers[racer].client).pieces.filter(piece => piece.kind is :news)
+    sent += news.sum(piece => piece.text.size)
     expect sent < 16 << 10
-    if news == "" { break }
+    if news.is_empty() { break }
   }
 }
 
@@ -128,7 +134,7 @@ fn reply_to(edit lobby: Lobby, client: ClientId, line: Str) -> Text {
   var tx = Tx.for_test()
   _ = lobby.take_outbox(client)
   lobby.run(edit tx, client, command.parse(line)) catch refusal { return "No: {refusal.message}\n" }
-  lobby.take_outbox(client).text
+  lobby.take_outbox(client).text()
 }
 
 test "whoever's connection ends, and whenever, a watcher sees the same race" (
@@ -162,7 +168,7 @@ fn news_of_drop(edit lobby: Lobby, dropped: ClientId, hearer: ClientId) -> Text 
   var tx = Tx.for_test()
   _ = lobby.take_outbox(hearer)
   lobby.disconnect(edit tx, dropped)
-  lobby.take_outbox(hearer).text
+  lobby.take_outbox(hearer).text()
 }
 
 test "a thousand players may be away, and the next forfeits at once" {
@@ -213,7 +219,7 @@ test "a race with drops and resumes is the race without them, and keys stay priv
   var players = start_race(edit shaky, "arctic", 3)
   twins = start_race(edit steady, "arctic", 3)
   resume_lines = players.map(player => {
-    resume_line_in(shaky.clients.at(player).outbox.text) else panic("no key was given")
+    resume_line_in(shaky.clients.at(player).outbox.text()) else panic("no key was given")
   })
 
   watcher = shaky.connect()
@@ -276,7 +282,7 @@ test "a race with drops and resumes is the race without them, and keys stay priv
       is_playing = owner is some(at) and presence[at] is :connected
       expect (state.room is not none) == (is_playing or client == watcher)
       for at, line in resume_lines {
-        expect owner == at or not state.outbox.text.contains(line.last_bytes(10))
+        expect owner == at or not state.outbox.text().contains(line.last_bytes(10))
       }
     })
 

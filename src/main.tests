@@ -1019,3 +1019,67 @@ test "when people talk at once, they all hear the same whole lines in the same o
     }
   })
 }
+
+const long_line: Text = "say {"x".repeat(252)}\n"
+
+// This person says a quarter of a megabyte, and hears all of it.
+fn flood(name: Str) {
+  for _ in 0..10 {
+    expect send(name, long_line.repeat(100)).count("{name} says: ") == 100
+  }
+}
+
+test "a flood of talk doesn't put out a racer who isn't reading, or cost her any news"
+    with scenarios {
+  with_turns_of(300, () => {
+    gather("arctic", ["bob", "ann"])
+    if each(false, true) { flood("bob") }
+    _ = send("bob", "start 1\n")
+    gather("arctic", ["cy"])
+    flood("cy")
+    close("cy")
+    _ = receive("bob")
+    flood("bob")
+    _ = send("bob", "shove m w\nend\n")
+    wait(2m)
+    expect receive("bob") == ""
+
+    lines = receive("ann").lines().map(line => Text(line))
+    expect lines.all(line => not line.contains(" says: ") or line.ends_with("x".repeat(252)))
+    expect lines.has("bob starts a race on sea 1.") and lines.has("bob shoves M west.")
+    expect lines.last() == "Your turn: shove, swim or end."
+
+    expect_heard(["bob", "ann"], "say sorry\n", "bob says: sorry\n")
+    expect send("ann", "end\n").ends_with("Waiting for bob.\n")
+  })
+}
+
+test "somebody who keeps up hears all of a flood, though another doesn't" with scenarios {
+  with_server(() => {
+    start_race(["ann", "bob", "cy"])
+    for _ in 0..10 {
+      expect_heard(
+        ["ann", "bob"],
+        long_line.repeat(100),
+        "ann says: {"x".repeat(252)}\n".repeat(100),
+      )
+    }
+  })
+}
+
+test "a racer's moves are heard in the middle of a flood, whether or not she's keeping up"
+    with scenarios {
+  with_server(() => {
+    start_race(["ann", "bob"])
+    if each(false, true) { flood("bob") }
+    var heard = ""
+    _ = tasks.all(
+      () => for _ in 0..20 { heard.add(send("bob", long_line.repeat(10))) },
+      () => {
+        wait(500ms)
+        _ = send("ann", "shove m w\n")
+      },
+    )
+    expect heard.contains("ann shoves M west.\n")
+  })
+}

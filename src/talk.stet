@@ -6,11 +6,18 @@ import tasks
 import server/listener
 import ./command
 import ./lobby { Shared }
+import ./outbox { Outbox }
 import ./refusal { Refusal }
 import ./room { ClientId }
 
 const max_line_size = 256
 const max_silence = 1h
+
+// If talk could fill a socket, the next write would wait, and might time out. This leaves room for
+// a few screens of news even in one that holds 32 KB.
+const max_talk_backlog = 16 << 10
+const max_talk_wait = 250ms  // The client's own lines aren't read meanwhile.
+
 const greeting: Str = "Room to Breathe, a race under pack ice. Type join ROOM NAME, or help.\n"
 
 pub const options: listener.Options = listener.Options {
@@ -35,7 +42,7 @@ pub fn handle_connection(edit connection: listener.Connection) {
   var is_overlong = false  // Whether the start of the line that's arriving has been dropped.
   loop {
     outbox = shared_state.change(Shared, (state, _) => state.take_outbox(session.client))
-    connection.send(outbox.text)
+    send_outbox(edit connection, outbox)
     if outbox.is_last { return }
 
     connection.mark_idle()  // A shutdown doesn't wait for a connection that is between commands.
@@ -52,6 +59,29 @@ pub fn handle_connection(edit connection: listener.Connection) {
       run_line(session.client, line) catch refusal { refuse(session.client, refusal) }
     }
   }
+}
+
+fn send_outbox(edit connection: listener.Connection, outbox: Outbox) {
+  deadline = Clock.monotonic() + max_talk_wait
+  for piece in outbox.pieces {
+    if piece.kind is :news or wait_for_room(edit connection, piece.text.size, deadline) {
+      connection.send(piece.text)
+    }
+  }
+}
+
+// Returns false if the client is still too far behind for this much talk at the deadline.
+fn wait_for_room(
+  edit connection: listener.Connection,
+  size: Size,
+  deadline: MonotonicTime,
+) -> Bool {
+  connection.flush()  // The system can't count what the listener holds back.
+  while Net.unacked_bytes(connection.socket) > max_talk_backlog - size {
+    if Clock.monotonic() >= deadline or tasks.sleep(10ms) is not :woke { return false }
+  }
+
+  true
 }
 
 // The listener counts silence from the client's last input, and that count can't be restarted. So

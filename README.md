@@ -140,7 +140,7 @@ Turns and their clock run while you're away. After the length of a turn you forf
 
 It's checked at run time that a new floe or whale is put on clear water, and that no connection is in a room twice.
 
-test/play.py plays whole races against a separate referee written from the rules above, including rough ones in which whales are left under the ice and players hang up, resume and drop out. test/fill.py fills the server with 1,000 players, and 1,000 more who are away. test/computers.py has the same referee check 260 races with computers, compares easy's moves with its rule, and counts hard's wins. test/busy.py times a `look` while 50 rooms each race three hard computers.
+test/play.py plays whole races against a separate referee written from the rules above, including rough ones in which whales are left under the ice and players hang up, resume and drop out. test/fill.py fills the server with 1,000 players, and 1,000 more who are away. test/computers.py has the same referee check 260 races with computers, compares easy's moves with its rule, and counts hard's wins. test/busy.py times a `look` while 50 rooms each race three hard computers. test/flood.py plays turns while two watchers talk without pause.
 
 ## Where things are
 

@@ -1,0 +1,81 @@
+#!/usr/bin/env python3
+"""Plays turns while two others in the room talk without pause, for a racer who reads fast, slowly or not at all."""
+import concurrent.futures
+import threading
+import time
+
+from client import Player, gather, running_server
+
+LONGEST = "x" * 252
+SAID = [f"cy says: {LONGEST}\n", f"di says: {LONGEST}\n", "ann says: done\n"]
+
+
+def shout(player, is_done):
+    while not is_done.is_set():
+        player.send("\n".join([f"say {LONGEST}"] * 100))
+    player.send("leave")
+
+
+def count_own_lines(player):
+    count = 0
+    for line in player.lines:
+        if line == f"{player.name} leaves.\n":
+            return count
+        assert " says: " not in line or line in SAID
+        count += line.startswith(f"{player.name} says: ")
+    raise AssertionError(f"{player.name} was disconnected")
+
+
+def read_slowly(player, pause, is_done, heard):
+    """Reads a line after each pause, and once the flood is done, all that's left."""
+    while not heard or heard[-1] != "ann says: done\n":
+        is_done.wait(pause)
+        line = player.lines.readline()
+        assert line, "ann was disconnected"
+        if not line.endswith(f" says: {LONGEST}\n"):
+            heard.append(line)
+
+
+def race_in_flood(room, pause):
+    ann, bob = gather(room, ["ann", "bob"])
+    ann.send("start 1")
+    ann.read_reply()
+    bob.read_reply()
+    talkers = [Player("cy"), Player("di")]
+    for talker in talkers:
+        talker.send(f"join {room} {talker.name}")
+        talker.read_until("A race is on.")
+
+    is_done, heard, slowest = threading.Event(), [], 0
+    with concurrent.futures.ThreadPoolExecutor(5) as pool:
+        jobs = [pool.submit(shout, talker, is_done) for talker in talkers]
+        counts = [pool.submit(count_own_lines, talker) for talker in talkers]
+        jobs.append(pool.submit(read_slowly, ann, pause, is_done, heard))
+        try:
+            for _ in range(3):
+                time.sleep(1)
+                asked = time.monotonic()
+                ann.send("end")
+                bob.read_until("Your turn")
+                bob.send("end")
+                bob.read_until("Waiting for ann.")
+                slowest = max(slowest, time.monotonic() - asked)
+        finally:
+            is_done.set()
+            ann.send("say done")
+
+    for job in jobs:
+        job.result()
+    said = sum(count.result() for count in counts)
+    print(f"With a {room} reader, {said} lines were said, and the slowest day took {slowest:.3f} s.")
+    assert said > 2000 and slowest < 5
+    assert heard.count("Your turn: shove, swim or end.\n") == 3
+
+
+def main():
+    with running_server():
+        for room, pause in [("fast", 0), ("slow", 0.02), ("stalled", None)]:
+            race_in_flood(room, pause)
+
+
+main()

@@ -51,7 +51,7 @@ A refused command is answered by a line that begins with `No:`, and changes noth
 
 ## Talking
 
-Any person in a room can type `say good luck` at any time, even while watching. Everyone who's there hears one line, `ann says: good luck`. It's no move, and the turn's clock runs on. The text can be in any script, in UTF-8, but can't have a control character such as a tab, and the whole line has to fit in 256 bytes.
+Any person in a room can type `say good luck` at any time, even while watching. Everyone who's there hears one line, `ann says: good luck`. It's no move, and the turn's clock runs on. The text can be in any script, in UTF-8, but can't have a control character such as a tab, and the whole line has to fit in 256 bytes. During a race, it's refused if it has your key in it.
 
 Nothing that's said is kept, so somebody who's away or joins later never hears it. Computers don't answer.
 

@@ -1083,3 +1083,17 @@ test "a racer's moves are heard in the middle of a flood, whether or not she's k
     expect heard.contains("ann shoves M west.\n")
   })
 }
+
+test "a racer can't say her key while it works" with scenarios {
+  with_server(() => {
+    key = start_race_for_keys(["ann", "bob"])[0]
+    for text in ["resume arctic {key}", "x{key.upper_ascii()}x"] {
+      expect send("ann", "say {text}\n") == "No: that has your key in it. Keep it to yourself.\n"
+    }
+
+    expect receive("bob") == ""
+    expect_heard(["ann", "bob"], "say resume arctic KEY\n", "ann says: resume arctic KEY\n")
+    _ = listen_for(41, ["ann", "bob"])
+    expect_heard(["ann", "bob"], "say {key}\n", "ann says: {key}\n")
+  })
+}

@@ -19,6 +19,8 @@ pub fn ResumeKey.fits(self, typed: Str) -> Bool {
   sha256.constant_time_eq(@letters, typed)
 }
 
+pub fn ResumeKey.is_in(self, text: Str) -> Bool { text.lower_ascii().contains(@letters) }
+
 pub fn ResumeKey.instructions(self, room_name: Name) -> Text {
   "If you lose your connection, type: resume {room_name} {@letters}\n"
 }

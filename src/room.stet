@@ -365,7 +365,9 @@ pub fn Room.preview(self, client: ClientId, shove: Shove) -> List<Message> {
 }
 
 pub fn Room.say(self, client: ClientId, remark: Remark) -> List<Message> {
-  @tell_all("{@member(client).name} says: {remark}\n")
+  speaker = @member(client)
+  if @is_racing() and speaker.key is some(key) and key.is_in(remark) { fail Refusal.gives_away_key }
+  @tell_all("{speaker.name} says: {remark}\n")
 }
 
 // Whether it's the turn of this client's own pod.

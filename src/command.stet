@@ -16,7 +16,8 @@ fn is_name(word: Str) -> Bool {
 pub type Remark = Text where is_plain(it)
 
 fn is_plain(text: Str) -> Bool {
-  text.char_list().all(char => Int(char) is not 0..=0x1f | 0x7f..=0x9f)
+  text.bytes.all(byte => byte >= 0x20)
+    and text.char_list().all(char => Int(char) is not 0x7f..=0x9f)
 }
 
 pub type Level = easy | hard

@@ -169,6 +169,8 @@ fn Lobby.leave(edit self, edit tx: Tx, client: ClientId, room_name: Name) {
 
 // The speaker's own line is the reply to their command, so it's news.
 fn Lobby.say(edit self, edit tx: Tx, client: ClientId, remark: Remark) {
+  claim identical(@rooms, old @rooms)
+
   for message in @rooms.at(@room_of(client)).say(client, remark) {
     @tell(edit tx, message.to, message.text, if message.to == client { :news } else { :talk })
   }

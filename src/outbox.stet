@@ -18,6 +18,12 @@ pub type Outbox {
 pub fn Outbox.new() -> Outbox { Outbox {} }
 
 pub fn Outbox.add(edit self, kind: Kind, text: Str) {
+  // No amount of talk ends a connection, or counts toward the news that does.
+  claim @is_last
+    == (old @is_last
+      or (kind is :news and text != "" and (old self).size_of(:news) + text.size > 64 << 10))
+  claim if kind is :talk { @size_of(:news) == (old self).size_of(:news) }
+
   if @is_last or text.is_empty() { return }
   size = @size_of(kind) + text.size
   match kind {

@@ -365,6 +365,28 @@ pub fn Room.preview(self, client: ClientId, shove: Shove) -> List<Message> {
 }
 
 pub fn Room.say(self, client: ClientId, remark: Remark) -> List<Message> {
+  // It's heard by the people here who aren't away, and by nobody else.
+  claim if succeeds {
+    every hearer: ClientId {
+      (any message in result { message.to == hearer }) == any member in @members {
+        member.player == :person(hearer) and member.away_since is none
+      }
+    }
+  }
+
+  claim if succeeds {
+    every message in result { message.text == "{@member(client).name} says: {remark}\n" }
+  }
+
+  // The harm would be a second line, which could pass for anyone's.
+  claim if succeeds {
+    every message in result {
+      every at in 0..message.text.size - 1 { message.text.bytes[at] >= ' ' }
+    }
+  }
+
+  claim fails == (@is_racing() and @member(client).key is some(own) and own.is_in(remark))
+
   speaker = @member(client)
   if @is_racing() and speaker.key is some(key) and key.is_in(remark) { fail Refusal.gives_away_key }
   @tell_all("{speaker.name} says: {remark}\n")

@@ -130,11 +130,11 @@ Turns and their clock run while you're away. After the length of a turn you forf
 **Talking**
 - A room addresses what's said to its people who aren't away, and to nobody else. It's one line: the speaker's name, `says:` and their text.
 - Talking changes nothing in any room, so no race, shove, swim or clock.
-- Others' talk doesn't count toward the 64 KB that you may fall behind.
+- What's queued for you as talk doesn't count toward the 64 KB that you may fall behind.
 
 **Where the proofs stop.** They're about the rules in a race, and about how a room applies them. They don't cover the code around those, or show that a call ends. So these are only tested:
 - Reading a line, and passing it on under the right player's name to the right room.
-- Which text `say` accepts, finding a player's key in it, and delivering it. That includes leaving talk out for somebody who can't keep up, which needs a system that reports a socket's unacknowledged bytes, as Linux and macOS do.
+- Which text `say` accepts, finding a player's key in it, and delivering it. That includes queueing others' words as talk, and leaving talk out for somebody who can't keep up, which needs a system that reports a socket's unacknowledged bytes, as Linux and macOS do.
 - Whether a connection's ending makes its player away or makes them leave, and closing a connection that has been replaced.
 - That keys are random, and that each is shown only to its player.
 - Starting the clocks and acting on them, which of two that have run out comes first, and sending away those who are still absent when a race ends.

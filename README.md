@@ -117,7 +117,7 @@ Turns and their clock run while you're away. After the length of a turn you forf
 
 **Dropping and resuming**
 - Marking a player as away, or taking them back, changes nothing in the race or its clock, and nobody's name, pod or key.
-- A room accepts a resume exactly when a race is on, the key is one of its players', and that player has a resume left this minute. The new connection takes that player's place, and nobody else's.
+- A room accepts a resume exactly when a race is on, the key is one of its players', and that player hasn't resumed too often in the last minute. The new connection takes that player's place, and nobody else's.
 - A room finds a player to have been away too long only after the length of a turn, and never with all their whales home. It always finds a turn or an absence that has run out, if there's one.
 
 **Computers**
@@ -128,19 +128,21 @@ Turns and their clock run while you're away. After the length of a turn you forf
 - A computer has no key and is never away, and no resume takes its place.
 
 **Talking**
-- A room addresses what's said to its people who aren't away, and to nobody else. It's one line: the speaker's name, `says:` and their text.
+- What you say is addressed to the people in your room who aren't away, and to nobody else.
+- It's one line: your name, `says:` and your text, with no line feed inside it. A client may still wrap it, or break it at a Unicode line separator.
 - Talking changes nothing in any room, so no race, shove, swim or clock.
-- What's queued for you as talk doesn't count toward the 64 KB that you may fall behind.
+- You're dropped if over 64 KB of news is waiting for you, and talk doesn't count toward that. It isn't proved that talk can't get you dropped by holding up your news, and REVIEWS.md has a case where it does.
 
 **Where the proofs stop.** They're about the rules in a race, and about how a room applies them. They don't cover the code around those, or show that a call ends. So these are only tested:
 - Reading a line, and passing it on under the right player's name to the right room.
-- Which text `say` accepts, finding a player's key in it, and delivering it. That includes queueing others' words as talk, and leaving talk out for somebody who can't keep up, which needs a system that reports a socket's unacknowledged bytes, as Linux and macOS do.
+- Which text `say` accepts, that it's passed on as you typed it, and finding your key in it.
+- Delivering talk, telling it apart from news, and leaving it out for somebody who can't keep up. Leaving it out needs a system that reports how much a client has yet to receive, as Linux and macOS do.
 - Whether a connection's ending makes its player away or makes them leave, and closing a connection that has been replaced.
 - That keys are random, and that each is shown only to its player.
 - Starting the clocks and acting on them, which of two that have run out comes first, and sending away those who are still absent when a race ends.
 - Asking a room to play its computers after each change, and ending the room when its last person leaves.
-- Which shove a computer picks, the order of its whales, where a hard one swims, and how well and how fast it plays. That it uses no clock and no random numbers is checked by the compiler.
-- The hour of silence, and the numbers in the limits on connections, joins, resumes and players who are away.
+- That a computer plays at the level you asked for, and makes the moves that it chose. Which shove it picks, the order of its whales, where a hard one swims, and how well and how fast it plays. That it uses no clock and no random numbers is checked by the compiler.
+- Dropping a connection that's silent for an hour, and the numbers in the limits on connections, joins, resumes and players who are away.
 - The layout of new seas, and which one a race is on.
 - The map and the messages, including the places, shoves and scores as they're printed.
 

@@ -33,3 +33,39 @@ Each of these was seen. NOTES.md or the ticket allows it, but it could hurt a pl
 - Endless streams of junk beside a `look`, stopping the server in a flood, and an old key after a restart.
 
 The hour of silence was only read, and no real slow or lossy network was tried.
+
+## 2027-01-09, at 722212a (a second look at the same code)
+
+### Bug: rivals' moves alone can get a racer dropped, even before she has her key
+This is like the bug above, but nobody talks. It takes rivals who move at a script's speed, and a connection that holds little, so people typing by hand won't meet it.
+
+**Input.** Use the loopback address. Before cy connects, set her socket's `SO_RCVBUF` to 4096 and its `TCP_MAXSEG` to 1460.
+1. ann, bob and di join arctic, and ann types `start 1`. They read all that they're sent.
+2. They each type `end` for day 1.
+3. cy joins to watch, and then reads nothing until step 5 is done, which is under half a second.
+4. The three each type `end` as their turn comes, until the race is over.
+5. ann at once types `start 1`, so that cy is racing, and the three each type `end`.
+
+**The right answer.** cy gets "Your turn". Rule 9 says that nothing others type can send her news so fast that she's dropped from her race. NOTES.md does drop somebody who's 64 KB behind, but rule 9 is one that must always hold.
+
+**What it did.** 5 times out of 5, cy got her key and then "You fell too far behind. Goodbye.", and the others heard "cy has lost the connection."
+
+**Without step 2, she can't come back.** She was entered in the new race and dropped, but was never told her key, 5 times out of 5. With no key to resume by, she forfeits a turn's length later.
+
+It didn't happen if she joined on day 3, read 50 KB a second, had an 8 KB buffer, or left out either socket option.
+
+### For the owner to decide
+Each of these was seen. No rule plainly forbids it, but it could hurt a player.
+1. **A stranger can stall every room for over ten seconds, while the clocks run.** He took 980 connections, and in each of 490 rooms he added two hard computers, typed `start 448` and joined again to watch. Then all his racers typed `leave` at once. In other rooms, with 30-second turns, a shove sent with 9 s to spare got "ann is out of time." and "No: it isn't your turn.", 4 times out of 5. A lone racer's `end` cost her two turns, since it was taken for the next day's. Should there be a limit on races that only computers are playing?
+2. **Somebody who sits silent can't be put out of a race.** One who joined and never typed again made the other racer wait out all 20 of his turns, which would be 100 minutes by default. She can only give up the race and use another room.
+3. **A racer who's away as the race ends is never told the result.** Her `resume` gets "that key doesn't fit a race in that room.", as if she'd mistyped it. The others are told, but their `look` then gets "no race is on".
+
+### What else was tried, with no bug found
+- The hour of silence, on a real clock for 67 minutes, with 17 connections: in no room, racing, watching, hearing talk, with half a line typed, and with a race that began or ended during the hour. Each was dropped on time or kept, as NOTES.md says.
+- 616 races against hard computers, whose 10,364 turns all matched README.md's rule for hard, written out afresh. In those races, 15,651 `try`s, each `look NAME` and a watcher's map agreed with the referee. Four runs of the server gave the same 60 races.
+- All 1,000,000 seas start, with a shove allowed and somewhere for each of a lone pod's whales to swim. A hard computer scored on each of the first 1,000. Memory stayed level through those starts, and through 60,000 racers whose connections were reset.
+- Web requests with addresses of up to 2 MB, and split across packets. Telnet's opening bytes, odd numbers and cells, and bad options.
+- The limits on joins and resumes across the edge of a minute, a server with 256 file descriptors, a racer who stops reading and then resumes, and a server paused for ten seconds.
+- Rooms that type `end` far ahead against three hard computers. The slowest `look` elsewhere took 0.08 s with 50 of them, and 1.5 s with 990. Resumes still got in.
+
+No real slow or lossy network was tried, nor a connection that dies without closing.

@@ -386,6 +386,35 @@ test "a watcher who stops reading doesn't hold up the race, and is dropped" with
   })
 }
 
+// These racers each type `end` as their turn comes, and read all that they're sent.
+fn idle_for(days: Int, names: [Str]) {
+  for _ in 0..days {
+    for name in names { expect not send(name, "end\n").contains("No:") }
+  }
+}
+
+test "a watcher who pauses through a whole race and the first day of the next loses nothing"
+    with scenarios {
+  with_server(() => {
+    // With short names, the race just fits in what a simulated connection holds and 64 KB more.
+    racers: List<Str> = ["ann", "bobbobbobbobbobb", "didididididididi"]
+    (days_before, maps) = each((0, 60), (1, 57))
+    start_race(racers)
+    idle_for(days_before, racers)
+    gather("arctic", ["cy"])
+    idle_for(20 - days_before, racers)
+    _ = send("ann", "start 1\n")
+    idle_for(1, racers)
+    expect not receive("ann").contains("cy has lost the connection.")
+
+    (watched, raced) = receive("cy").cut_text("ann starts a race on sea 1.\n")
+    expect watched.count("\nDay ") == maps
+    expect watched.ends_with("Nobody reached the bay. Type start for another.\n")
+    expect raced is some(news) and news.count("\nDay ") == 4 and news.ends_with(own_prompt)
+    expect raced is some(news) and news.starts_with("If you lose your connection, type: resume ")
+  })
+}
+
 test "a stranger who keeps joining and leaving can't put a player out of a race" with scenarios {
   with_server(() => {
     start_race(["ann", "bob"])

@@ -20,12 +20,18 @@ def running_server():
 
 
 class Player:
-    def __init__(self, name):
-        self.name, self.resume_line = name, None
+    def __init__(self, name, is_narrow=False):
+        """A narrow connection holds little that hasn't been read."""
+        self.name, self.is_narrow, self.resume_line = name, is_narrow, None
         self.connect()
 
     def connect(self):
-        self.socket = socket.create_connection(("127.0.0.1", PORT), timeout=60)
+        self.socket = socket.socket()
+        if self.is_narrow:
+            self.socket.setsockopt(socket.SOL_SOCKET, socket.SO_RCVBUF, 4096)
+            self.socket.setsockopt(socket.IPPROTO_TCP, socket.TCP_MAXSEG, 1460)
+        self.socket.settimeout(60)
+        self.socket.connect(("127.0.0.1", PORT))
         self.lines = self.socket.makefile("r")
 
     def send(self, line):
@@ -40,7 +46,7 @@ class Player:
                 self.resume_line = lines[-1].removeprefix(RESUME_ADVICE)
             if line.startswith(starts):
                 return lines
-        raise AssertionError(f"{self.name} was disconnected after {lines}")
+        raise AssertionError(f"{self.name} was disconnected after {lines[-20:]}")
 
     def read_reply(self):
         return self.read_until("Your turn", "Waiting for", "The race is over", "No:")

@@ -1,8 +1,10 @@
 #!/usr/bin/env python3
-"""Has a watcher stop reading while the others finish a race at a script's speed, and enter her in the next."""
+"""Has a watcher stop reading while the others talk, finish a race at a script's speed and enter her in the next."""
 import time
 
 from client import RESUME_ADVICE, Player, gather, running_server
+
+FULL_LINE = "say " + "x" * 252
 
 
 def hear(racers):
@@ -57,11 +59,39 @@ def pause_through_moves(room, day, day_seconds):
     finish_and_catch_up(racers, 21 - day, watch(room, is_narrow=True), day_seconds)
 
 
+def talk(speaker, listeners, count):
+    """Sends this many full lines at once, and returns how many were accepted."""
+    said = f"{speaker.name} says: "
+    speaker.send("\n".join([FULL_LINE] * count))
+    accepted = sum(speaker.read_until(said, "No:")[-1].startswith(said) for _ in range(count))
+    for listener in listeners * accepted:
+        listener.read_until(said)
+    return accepted
+
+
+def pause_through_talk(room, is_narrow):
+    ann, bob = racers = gather(room, ["ann", "bob"])
+    start(racers)
+    cy = watch(room, is_narrow)
+    for _ in range(100):
+        talk(ann, [bob], 10)
+    time.sleep(1)
+    talk(ann, [bob], 20)
+    di = Player("di")
+    for _ in range(15):
+        di.send(f"join {room} di")
+        assert talk(di, racers, 10) == 10
+        di.send("leave")
+    finish_and_catch_up(racers, 20, cy)
+
+
 def main():
     with running_server():
         for day in [1, 2]:
             for day_ms in [0, 2, 5, 10]:  # How much the server's socket takes depends on the pace.
                 pause_through_moves(f"day{day}pace{day_ms}", day, day_ms / 1000)
+        pause_through_talk("ordinary", is_narrow=False)
+        pause_through_talk("narrow", is_narrow=True)
 
 
 main()

@@ -2,6 +2,10 @@ import ./command { Level }
 
 fn Outbox.text(self) -> Text { @pieces.map(piece => piece.text).join("") }
 
+fn Outbox.news(self) -> Text {
+  @pieces.filter(piece => piece.kind is :news).map(piece => piece.text).join("")
+}
+
 test "an outbox that overflows ends with a goodbye" {
   var lobby = Lobby { turn_limit: 60s }, tx = Tx.for_test()
   client = lobby.connect()
@@ -123,11 +127,77 @@ test "whatever the others type, and however often, a racer gets only a few scree
       if who != racer { perform(edit lobby, edit tx, edit callers, who, action) }
     }
 
-    news = lobby.take_outbox(callers[racer].client).pieces.filter(piece => piece.kind is :news)
-    sent += news.sum(piece => piece.text.size)
+    news = lobby.take_outbox(callers[racer].client).news()
+    sent += news.size
     expect sent < 16 << 10
     if news.is_empty() { break }
   }
+}
+
+// What the others do while somebody pauses.
+type Stretch = burst(Guest, Action, Action) | race(shove: u8) | wait
+
+type RivalCount = Int where 1 <= it <= 3
+
+fn steps_of(stretch: Stretch) -> List<(Guest, Action)> {
+  var steps = List<(Guest, Action)>()
+  match stretch {
+    :burst(who, first, second) => for _ in 0..25 { steps += [(who, first), (who, second)] }
+    :race(shove) => for _ in 0..20 {
+      for who in 0..5 {
+        steps += [(who, :shove(shove)), (who, :swim(shove)), (who, :end)]
+      }
+    }
+    :wait => {}
+  }
+
+  steps
+}
+
+fn read_everything(edit lobby: Lobby, edit callers: [Caller]) {
+  for edit caller in callers {
+    if resume_line_in(lobby.take_outbox(caller.client).text()) is some(line) {
+      caller.resume_line = line
+    }
+  }
+}
+
+// Returns the lines of news that cy gets, without her key, which is random. If she pauses, it's as
+// if her connection were full already, as talk can make it: nothing leaves her outbox.
+fn news_for_cy(
+  rivals: RivalCount,
+  watches: Bool,
+  stretches: [Stretch],
+  pauses: Bool,
+) -> List<Text> {
+  var lobby = Lobby { turn_limit: 60s }, tx = Tx.for_test(), news = ""
+  var callers = List.filled_by(5, _ => Caller { client: lobby.connect() })
+  cy = lobby.connect()
+  for who in 0..rivals { perform(edit lobby, edit tx, edit callers, who, :join(true)) }
+  if watches { perform(edit lobby, edit tx, edit callers, 0, :start) }
+  lobby.run(edit tx, cy, :join("arctic", "cy"))
+  for stretch in stretches {
+    if stretch is :wait { pass_time(edit lobby, 10s) }
+    for (who, action) in steps_of(stretch) + [(0, :start)] {
+      perform(edit lobby, edit tx, edit callers, who, action)
+      read_everything(edit lobby, edit callers)
+      if not pauses { news.add(lobby.take_outbox(cy).news()) }
+    }
+  }
+
+  news.add(lobby.take_outbox(cy).news())
+  news.lines().map(line => Text(line.cut_text("resume arctic").0))
+}
+
+test "whatever the others do for most of a minute, somebody who pauses gets the same news" (
+  rivals: RivalCount,
+  watches: Bool,
+  stretches: [Stretch; 5],
+) {
+  paused = news_for_cy(rivals, watches, stretches, pauses: true)
+  kept_up = news_for_cy(rivals, watches, stretches, pauses: false)
+  expect paused.last() == kept_up.last()
+  expect paused == kept_up
 }
 
 fn reply_to(edit lobby: Lobby, client: ClientId, line: Str) -> Text {

@@ -14,7 +14,7 @@
 6. A whale scores once, when it arrives in the far bay.
 7. No whale of mine is still under the ice when my turn is over.
 8. Each pod that's racing has one turn a day, and one that has left can't hold up the race or win it.
-9. Nothing that others type can send me news so fast that I'm dropped from my race.
+9. Nothing that others type, move or say gets me dropped or costs me news of my race, so long as I pause for less than a minute and then catch up, with turns of a minute or more.
 10. Nobody else is shown my key, and only a connection that gives it can take over my pod. One connection at most plays a pod.
 11. Dropping and resuming changes nothing in the race: it gains me no shove, swim or time, and loses me no whale or point.
 12. A computer obeys every rule that I do, moves only its own pod, and never holds up a race.
@@ -56,7 +56,7 @@
 - Where whales share a cell, the map draws one of them, from the marked pod if it can. The lines below the map place them all.
 - If whales leave no room for a floe's letter, a line below the map names it and its cells.
 - A mistyped line, or one over 256 bytes, is refused and the connection stays open.
-- The server takes 1,000 connections, or fewer if it's short of file descriptors, which it logs as it starts. It drops one that's silent for an hour, that reads nothing for a minute while output waits, or that falls 64 KB behind, not counting others' talk.
+- The server takes 1,000 connections, or fewer if it's short of file descriptors or memory, which it logs as it starts. It drops one that's silent for an hour.
 - The hour of silence doesn't count for a player or a watcher while a race is on in their room, and starts afresh when that race ends.
 - When the server is full, a newcomer takes the place of a connection that has never typed anything. That one has five seconds' grace, unless many have just arrived.
 - A connection that begins as a web request does is closed, so that a web page can't play.

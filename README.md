@@ -83,6 +83,10 @@ If your connection drops, connect again and type that line. You carry on where y
 
 Turns and their clock run while you're away. After the length of a turn you forfeit, unless all your whales are home. If the race ends first, you count in its result. `leave` and `quit` forfeit at once.
 
+## If you fall behind
+
+You're dropped if you read nothing for a minute while output waits, or if over 256 KB of news is waiting for you, beyond what your connection holds. Others' talk doesn't count toward that. What the others do in a whole race and the first day of the next comes to less, however fast they play. So if you pause for less than a minute and then catch up, you get all your news, in order.
+
 ## The rules
 
 - Each player has three whales, and one turn a day. On it you may shove one floe, and then swim each whale once.
@@ -131,7 +135,7 @@ Turns and their clock run while you're away. After the length of a turn you forf
 - What you say is addressed to the people in your room who aren't away, and to nobody else.
 - It's one line: your name, `says:` and your text, with no line feed inside it. A client may still wrap it, or break it at a Unicode line separator.
 - Talking changes nothing in any room, so no race, shove, swim or clock.
-- You're dropped if over 64 KB of news is waiting for you, and talk doesn't count toward that. It isn't proved that talk can't get you dropped by holding up your news, and REVIEWS.md has a case where it does.
+- You're dropped for falling behind exactly when over 256 KB of news is waiting for you, and talk doesn't count toward that. That others can't cause so much news in a minute is only tested.
 
 **Where the proofs stop.** They're about the rules in a race, and about how a room applies them. They don't cover the code around those, or show that a call ends. So these are only tested:
 - Reading a line, and passing it on under the right player's name to the right room.
@@ -148,7 +152,7 @@ Turns and their clock run while you're away. After the length of a turn you forf
 
 It's checked at run time that a new floe or whale is put on clear water, and that no connection is in a room twice.
 
-test/play.py plays whole races against a separate referee written from the rules above, including rough ones in which whales are left under the ice and players hang up, resume and drop out. test/fill.py fills the server with 1,000 players, and 1,000 more who are away. test/computers.py has the same referee check 260 races with computers, compares easy's moves with its rule, and counts hard's wins. test/busy.py times a `look` while 50 rooms each race three hard computers. test/flood.py plays turns while two watchers talk without pause.
+test/play.py plays whole races against a separate referee written from the rules above, including rough ones in which whales are left under the ice and players hang up, resume and drop out. test/fill.py fills the server with 1,000 players, and 1,000 more who are away. test/computers.py has the same referee check 260 races with computers, compares easy's moves with its rule, and counts hard's wins. test/busy.py times a `look` while 50 rooms each race three hard computers. test/flood.py plays turns while two watchers talk without pause. test/pause.py has a watcher read nothing through talk, a whole race and the first day of the next.
 
 ## Where things are
 

@@ -9,9 +9,9 @@ fn Outbox.news(self) -> Text {
 test "an outbox that overflows ends with a goodbye" {
   var lobby = Lobby { turn_limit: 60s }, tx = Tx.for_test()
   client = lobby.connect()
-  for _ in 0..100 { lobby.tell(edit tx, client, "x".repeat(1024)) }
+  for _ in 0..300 { lobby.tell(edit tx, client, "x".repeat(1024)) }
   outbox = lobby.take_outbox(client)
-  expect outbox.text() == "x".repeat(64 << 10) + "You fell too far behind. Goodbye.\n"
+  expect outbox.text() == "x".repeat(256 << 10) + "You fell too far behind. Goodbye.\n"
   expect outbox.is_last
 }
 

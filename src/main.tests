@@ -396,7 +396,7 @@ fn idle_for(days: Int, names: [Str]) {
 test "a watcher who pauses through a whole race and the first day of the next loses nothing"
     with scenarios {
   with_server(() => {
-    // With short names, the race just fits in what a simulated connection holds and 64 KB more.
+    // Long names make for more news.
     racers: List<Str> = ["ann", "bobbobbobbobbobb", "didididididididi"]
     (days_before, maps) = each((0, 60), (1, 57))
     start_race(racers)

@@ -1,7 +1,11 @@
 // What a client has yet to be sent. Others can talk without limit, so their talk is left out for a
 // client who can't keep up. All else is news, which is never left out.
 
-const max_news_size = 64 << 10  // A client that falls further behind than this is disconnected.
+// A client that falls further behind than this is disconnected. It has to hold all that others can
+// cause in a minute, since talk may have filled the connection. That's the 60 turns of a race that
+// the client watches, and 4 of the next before their own turn stops it. A turn's news is under
+// 3.5 KB, and a minute's joins and resumes are under 16 KB.
+const max_news_size = 256 << 10
 const max_talk_size = 64 << 10
 const max_talk_piece_size = 4 << 10
 
@@ -21,7 +25,7 @@ pub fn Outbox.add(edit self, kind: Kind, text: Str) {
   // No amount of talk ends a connection, or counts toward the news that does.
   claim @is_last
     == (old @is_last
-      or (kind is :news and text != "" and (old self).size_of(:news) + text.size > 64 << 10))
+      or (kind is :news and text != "" and (old self).size_of(:news) + text.size > 256 << 10))
   claim if kind is :talk { @size_of(:news) == (old self).size_of(:news) }
 
   if @is_last or text.is_empty() { return }
@@ -67,6 +71,6 @@ test "an outbox holds 64 KB of talk in small pieces, which takes no room from th
   var outbox = Outbox()
   for _ in 0..100 { outbox.add(:talk, "t".repeat(1024)) }
   expect outbox.pieces == List.filled(16, Piece { kind: :talk, text: "t".repeat(4096) })
-  outbox.add(:news, "n".repeat(64 << 10))
+  outbox.add(:news, "n".repeat(256 << 10))
   expect not outbox.is_last
 }

@@ -25,7 +25,7 @@ pub const options: listener.Options = listener.Options {
   idle_timeout: max_silence,
   shutdown_timeout: 4s,
   files_per_connection: 0,
-  memory_per_connection: 192 << 10,
+  memory_per_connection: 384 << 10,
   limits: tasks.Limits { cpu: :per_slice(10s), memory: 4 << 20 },
 }
 

@@ -808,19 +808,76 @@ test "a computer that moves first does so after the map, and the next player get
   })
 }
 
-test "computers play a race out for a watcher, and go when he does" with scenarios {
-  with_server(() => {
-    _ = start_with_computers("add hal\nADD Ivy EASY\n")
-    gather("arctic", ["cy"])
-    _ = send("ann", each("leave\n", "quit\n"))
-    news = receive("cy")
-    expect news.starts_with("ann leaves.\n&1 swims ")
-    expect news.count("\nDay ") == 1 and news.contains("\nDay 8 ")
-    expect news.contains("hal has 39 points") and news.contains("ivy has 13 points")
-    expect news.ends_with("The race is over. hal wins. Type start for another.\n")
+const called_off: Str = "The race is called off. Type start for another.\n"
 
-    _ = send("cy", "leave\n")
+test "a race is called off when its last person leaves, and its computers stay for a watcher"
+    with scenarios {
+  with_server(() => {
+    _ = start_with_computers(each("add hal hard\n", "add hal\nADD Ivy EASY\n"))
+    gather("arctic", ["wes"])
+    expect not send("ann", each("leave\n", "quit\n")).contains(called_off)
+    expect receive("wes") == "ann leaves.\n{called_off}"
+    expect send("wes", "look\n") == "No: no race is on. Type start.\n"
+
+    news = send("wes", "start 1\n")
+    expect news.contains("hal has 0 points") and news.contains("wes has 0 points")
+    expect news.ends_with(own_prompt)
+
+    _ = send("wes", "leave\n")
     expect send("di", "join arctic di\n").contains("di joins. In the room: di.\n")
+  })
+}
+
+test "somebody who's away is still racing, and the race is called off only as she forfeits"
+    with scenarios {
+  with_server(() => {
+    gather("arctic", ["ann", "bob"])
+    start = Clock.monotonic()
+    _ = send("ann", "add hal hard\nstart 1\n")
+    gather("arctic", ["wes"])
+    bob_leaves_first = each(false, true)
+    if bob_leaves_first { _ = send("bob", "leave\n") }
+    wait_until(start, 20s)
+    close("ann")
+    if not bob_leaves_first { _ = send("bob", "leave\n") }
+    expect receive("wes").lines().sorted() == ["ann has lost the connection.", "bob leaves."]
+
+    wait_until(start, 77s)
+    news = receive("wes")
+    expect news.starts_with("ann is out of time.\nhal shoves ")
+    expect news.contains("\nDay 2 ") and news.ends_with("Waiting for ann.\n")
+    wait_until(start, 81s)
+    expect receive("wes") == "ann leaves.\n{called_off}"
+  })
+}
+
+test "a race with a computer goes on for its last person, and is called off even on its last day"
+    with scenarios {
+  with_server(() => {
+    gather("arctic", ["ann", "bob"])
+    _ = send("ann", "add hal\nstart 1\n")
+    gather("arctic", ["wes"])
+    _ = send("ann", "leave\n")
+    expect receive("wes").ends_with("Waiting for bob.\n")
+
+    idle_for(7, ["bob"])  // Hal gets home on day 8.
+    expect receive("wes").contains("\nDay 8 ")
+    _ = send("bob", "leave\n")
+    expect receive("wes") == "bob leaves.\n{called_off}"
+  })
+}
+
+test "a watcher's hour of silence starts afresh when the race is called off" with scenarios {
+  with_turns_of(900, () => {
+    _ = start_with_computers("add hal\n")
+    gather("arctic", ["wes"])
+    wait(14m)
+    _ = send("ann", "leave\n")
+    expect receive("wes").ends_with(called_off)
+    wait(59m + 50s)
+    expect receive("wes") == ""
+    wait(10s)
+    expect receive("wes") == "You've been silent too long. Goodbye.\n"
   })
 }
 

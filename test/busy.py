@@ -1,9 +1,11 @@
 #!/usr/bin/env python3
-"""Times a look in a quiet room, while 50 others each race three hard computers as fast as they can."""
+"""Times a look in a quiet room, while 50 others each race three hard computers as fast as they can,
+and as 490 racers all leave their races to computers."""
 import concurrent.futures
+import resource
 import time
 
-from client import gather, running_server
+from client import Player, gather, running_server
 
 SECONDS = 5
 
@@ -20,11 +22,42 @@ def keep_racing(player, seed, lines_ahead, deadline):
     return turns
 
 
+def time_look(looker):
+    asked = time.monotonic()
+    looker.send("look")
+    assert looker.read_reply()[-1].startswith("Your turn")
+    return time.monotonic() - asked
+
+
+def abandon_races(looker):
+    racers, watchers = [], []
+    for room in range(490):
+        racers += gather(f"left{room}", ["ann"])
+        racers[-1].send("add hal hard\nadd ivy hard\nstart 448")
+        racers[-1].read_reply()
+        watchers.append(Player("wes"))
+        watchers[-1].send(f"join left{room} wes")
+        watchers[-1].read_until("A race is on.")
+
+    for racer in racers:
+        racer.send("leave")
+    seconds = time_look(looker)
+    print(f"As 490 racers left, a look took {seconds:.3f} s.")
+    assert seconds < 1
+    for watcher in watchers:
+        assert watcher.read_until("The race") == ["ann leaves.", "The race is called off. Type start for another."]
+    for player in racers + watchers:
+        player.hang_up()
+
+
 def main():
+    _, most_files = resource.getrlimit(resource.RLIMIT_NOFILE)
+    resource.setrlimit(resource.RLIMIT_NOFILE, (min(most_files, 4096), most_files))
     with running_server():
         [looker] = gather("quiet", ["ann"])
         looker.send("start 1")
         looker.read_reply()
+        abandon_races(looker)
         for lines_ahead in [1, 20]:
             players = [gather(f"busy{lines_ahead}x{room}", ["ann"])[0] for room in range(50)]
             for player in players:
@@ -35,10 +68,8 @@ def main():
             with concurrent.futures.ThreadPoolExecutor(len(players)) as pool:
                 turns = [pool.submit(keep_racing, player, seed, lines_ahead, deadline)
                          for seed, player in enumerate(players)]
-                while (asked := time.monotonic()) < deadline:
-                    looker.send("look")
-                    assert looker.read_reply()[-1].startswith("Your turn")
-                    slowest = max(slowest, time.monotonic() - asked)
+                while time.monotonic() < deadline:
+                    slowest = max(slowest, time_look(looker))
 
             counts = [each.result() for each in turns]
             print(f"With {lines_ahead} typed ahead, {sum(counts)} turns were played, and the slowest look took {slowest:.3f} s.")

@@ -66,6 +66,11 @@ pub type Room {
     (@race is some(game) and game.pods.has(pod)) == any member in @members { member.pod == pod }
   }
 
+  // A race that's on has a person in it, at whose turn the computers have to stop.
+  claim if @race is some(game) and game.turn is not none {
+    any member in @members { member.player is :person(_) and member.pod is not none }
+  }
+
   // A computer's turn is never found half played.
   claim if @race is some(game) and not game.may_shove {
     every member in @members {
@@ -476,9 +481,19 @@ pub fn Room.play_computers(edit self) -> List<Message> {
   claim if not (old self).is_computers_turn() { identical(self, old self) }
   claim @has_left_people_alone(old self)
 
+  // Every room waits meanwhile, so the harm would be to play on for days.
+  claim if old @race is some(before) { @race is some(after) and after.day <= before.day + 1 }
+
   var messages = List<Message>()
   while @has_person() and @moving_computer() is some((pod, level)) {
     invariant @members == old @members and @has_left_people_alone(old self)
+    invariant if old @race is some(before) and @race is some(game) and game.day != before.day {
+      game.day == before.day + 1 and every member in @members {
+        if member.player is :person(_) and member.pod is some(own) {
+          game.turn is some(next) and Int(next) <= Int(own)
+        }
+      }
+    }
 
     messages += @play_computer(pod, level)
   }

@@ -17,7 +17,7 @@
 9. Nothing that others type, move or say gets me dropped or costs me news of my race, so long as I pause for less than a minute and then catch up, with turns of a minute or more.
 10. Nobody else is shown my key, and only a connection that gives it can take over my pod. One connection at most plays a pod.
 11. Dropping and resuming changes nothing in the race: it gains me no shove, swim or time, and loses me no whale or point.
-12. A computer obeys every rule that I do, moves only its own pod, and never holds up a race.
+12. A computer obeys every rule that I do, moves only its own pod, and never holds up a race. No race goes on with only computers in it.
 13. The same sea, the same seats and the same moves by the people give the same race.
 14. Nobody can take over or remove a computer during a race, and no room outlasts its last person.
 15. What I say is heard only in my room, as one line that begins with my own name.
@@ -45,9 +45,10 @@
 - During a race, `add` and `remove` are refused for that reason, even with a name that nobody could have. A missing or extra word, or an unknown level, is shown the form wherever it's typed.
 - A computer plays its whole turn as soon as it comes, before anyone's next line is read, and never runs out of time. The next person gets a full turn's time.
 - A computer's moves are told as a person's are. No map is sent as its turn begins, except at the start of a race.
-- Computers stay from race to race, and go with the room when its last person leaves. Somebody who's away hasn't left. If only a watcher remains, the computers play the race out.
+- Computers stay from race to race, and go with the room when its last person leaves. Somebody who's away hasn't left.
+- A race that would be left to computers is called off even on its last day, or when a computer has every whale home. The leaver isn't told. If the last racer leaves a race with no computer in it, it ends with a result as usual.
 - In two-pod races on seas 0 to 99, once in each seat, a hard computer wins at least 170 of the 200 outright against a player who follows easy's rule.
-- With 50 rooms each racing three hard computers as fast as their people can type `end`, a `look` in another room is answered within a second.
+- With 50 rooms each racing three hard computers as fast as their people can type `end`, a `look` in another room is answered within a second. So it is as 490 racers leave their races to computers at once.
 - What's said is all that follows the word `say`, less the spaces at either end. It has to be UTF-8 with nothing from U+0000 to U+001F or U+007F to U+009F, so a tab is refused even at an end. Missing or unfit text is refused for that reason even outside a room.
 - Somebody who can't keep up misses whole lines of others' talk, in a race or not. Talk waits while it would leave over 16 KB on its way to them, and is left out after a quarter of a second of that, or if 64 KB of it is waiting. They still get all other news, and their own words, in order.
 - While a race is on, `say` refuses text that has the speaker's own key in it, in any case.
@@ -57,7 +58,7 @@
 - If whales leave no room for a floe's letter, a line below the map names it and its cells.
 - A mistyped line, or one over 256 bytes, is refused and the connection stays open.
 - The server takes 1,000 connections, or fewer if it's short of file descriptors or memory, which it logs as it starts. It drops one that's silent for an hour.
-- The hour of silence doesn't count for a player or a watcher while a race is on in their room, and starts afresh when that race ends.
+- The hour of silence doesn't count for a player or a watcher while a race is on in their room, and starts afresh when that race ends or is called off.
 - When the server is full, a newcomer takes the place of a connection that has never typed anything. That one has five seconds' grace, unless many have just arrived.
 - A connection that begins as a web request does is closed, so that a web page can't play.
 - Nothing is saved, so stopping the server ends every race.

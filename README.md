@@ -61,7 +61,7 @@ If a flood of talk comes faster than you can take it, you miss some of it. You s
 
 Between races, anyone in a room can type `add hal` or `add ivy hard` to seat a computer, and `remove hal` to take it out. A computer takes a name and one of the four places, and has its turn in the order of joining. It stays from race to race, until the room's last person leaves.
 
-It plays by the same rules as you, as soon as its turn comes, and you hear its moves as you would anyone's. It never uses chance, so the same sea, seats and moves give the same race. If everyone who was racing has left but somebody is watching, the computers play the race out.
+It plays by the same rules as you, as soon as its turn comes, and you hear its moves as you would anyone's. It never uses chance, so the same sea, seats and moves give the same race. If the last person racing forfeits, the race is called off, with no result, and the computers keep their places. Somebody who's away is still racing.
 
 A whale's *best place* is the easternmost that it may swim to, and the northernmost in a tie. It's *stuck* if it has no place in a column east of its own.
 
@@ -115,7 +115,7 @@ You're dropped if you read nothing for a minute while output waits, or if over 2
 - A pod can shove, swim or end only on its turn. Until that turn ends it can't shove twice, shove after a swim, or swim a whale twice. Nothing that it does moves a rival's whale.
 - Turns go round in the order of joining, and pass over a pod that has left. The day changes, and the race ends, exactly when the rules above say.
 - A pod's score is the sum of its three whales' points. The winners are the pods with the best score of those still racing, if any of them has scored.
-- A room has at most four members, with different names. Each pod in its race belongs to just one of them, and a member's move is accepted exactly when their own pod may make it. A player's leaving takes their pod out, or clears the race if it was over.
+- A room has at most four members, with different names. Each pod in its race belongs to just one of them, and a member's move is accepted exactly when their own pod may make it. A player's leaving takes their pod out, or clears the race, exactly when it was over or would be left to computers.
 - A room carries out the move that it accepts, and ends the turn once the pod's last whale has swum. Running out of time ends just that turn, and a forfeit moves nobody else's whales.
 - In the rules of a race, no shove, swim, end of a turn or forfeit can panic.
 
@@ -126,7 +126,8 @@ You're dropped if you read nothing for a minute while output waits, or if over 2
 
 **Computers**
 - A computer's shove and swims are never refused, and choosing them can't panic. The race applies them by the same rules as a person's. Its turn moves no other pod's whale, and then passes to the pod that's next.
-- A room that's asked to play its computers goes on until the turn is a person's or the race is over, as long as it has a person in it. It does nothing if the turn is a person's already.
+- A room that's asked to play its computers goes on until the turn is a person's or the race is over. It does nothing if the turn is a person's already.
+- A race that's on always has a person in it, even if they're away. So the computers never play on past the next day.
 - An easy computer's choice for a whale is its best place, or to stay exactly when it's stuck in open water.
 - A room adds a computer exactly when no race is on, the name is valid and a person of that name could join. It removes one exactly when no race is on and a computer has that name, and everyone else stays.
 - A computer has no key and is never away, and no resume takes its place.
@@ -152,7 +153,7 @@ You're dropped if you read nothing for a minute while output waits, or if over 2
 
 It's checked at run time that a new floe or whale is put on clear water, and that no connection is in a room twice.
 
-test/play.py plays whole races against a separate referee written from the rules above, including rough ones in which whales are left under the ice and players hang up, resume and drop out. test/fill.py fills the server with 1,000 players, and 1,000 more who are away. test/computers.py has the same referee check 260 races with computers, compares easy's moves with its rule, and counts hard's wins. test/busy.py times a `look` while 50 rooms each race three hard computers. test/flood.py plays turns while two watchers talk without pause. test/pause.py has a watcher read nothing through talk, a whole race and the first day of the next.
+test/play.py plays whole races against a separate referee written from the rules above, including rough ones in which whales are left under the ice and players hang up, resume and drop out. test/fill.py fills the server with 1,000 players, and 1,000 more who are away. test/computers.py has the same referee check 260 races with computers, compares easy's moves with its rule, and counts hard's wins. test/busy.py times a `look` while 50 rooms each race three hard computers, and as 490 racers leave at once. test/flood.py plays turns while two watchers talk without pause. test/pause.py has a watcher read nothing through talk, a whole race and the first day of the next.
 
 ## Where things are
 

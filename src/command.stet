@@ -54,6 +54,7 @@ pub const help_text: Str = """
   If you lose your connection, you have the length of a turn to resume your race.
   A computer takes one of a room's four places, and plays by the same rules. An
   easy one shoves only when it's stuck. A hard one also shoves to close your way.
+  A race is called off if only computers are left in it.
   Commands:
     join ROOM NAME   enter a room, which is made if it's new
     resume ROOM KEY  get back into your race, with the key given as it started

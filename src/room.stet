@@ -35,7 +35,8 @@ data Member {
   recent_resumes: Window = Window(),
 }
 
-// A finished race stays until the next starts or one of its players leaves.
+// A finished race stays until the next starts or one of its players leaves. One that's called off
+// goes at once.
 pub type Room {
   name: Name,
   members: List<Member> = [],
@@ -167,24 +168,36 @@ fn Room.seat(edit self, player: Player, name: Name, now: MonotonicTime) -> List<
   @tell_all("{name} joins. In the room: {@members.map(member => member.label()).join(", ")}.\n")
 }
 
+// Whether this client is the last person racing, and a computer is racing too.
+spec fn Room.is_last_against_computers(self, client: ClientId) -> Bool {
+  @is_racing()
+    and (every member in @members {
+      if member.player is :person(other) { (member.pod is not none) == (other == client) }
+    })
+    and any member in @members { member.player is :computer(_) and member.pod is not none }
+}
+
 pub fn Room.leave(edit self, client: ClientId) -> List<Message> {
   claim @members.map(member => member.player)
     == (old @members).map(member => member.player).filter(other => other != :person(client))
 
-  // A watcher's leaving doesn't touch the race. A player's clears it only if it was over.
+  // A watcher's leaving doesn't touch the race. A player's clears it only if it was over, or would
+  // be left to computers.
   claim if (old self).member(client).pod is none {
     identical(@race, old @race)
   } else {
-    (@race is none) == not (old self).is_racing()
+    (@race is none) == (not (old self).is_racing() or (old self).is_last_against_computers(client))
   }
 
-  // A race goes on for the others, who keep their pods.
-  claim if (old self).is_racing() {
+  // Otherwise it goes on for the others, who keep their pods.
+  claim if (old self).is_racing() and @race is not none {
     every member in @members { (old @members).has(member) }
   }
 
-  claim if (old self).is_racing() and (old self).member(client).pod is some(leaving) {
-    old @race is some(before) and @race is some(after) and after.is_after_forfeit(before, leaving)
+  claim if (old self).is_racing()
+      and (old self).member(client).pod is some(leaving)
+      and @race is some(after) {
+    old @race is some(before) and after.is_after_forfeit(before, leaving)
   }
 
   @unseat(@member(client))
@@ -212,21 +225,30 @@ fn Room.unseat(edit self, leaver: Member) -> List<Message> {
   claim @members.map(member => (member.name, member.player))
     == (old @members).filter(member => member != leaver).map(member => (member.name, member.player))
 
+  was_racing = @is_racing()
   farewell = @tell_all("{leaver.name} leaves.\n")
   @members.retain(member => member.name != leaver.name)
   leaving = leaver.pod else return farewell
-  if edit @race is some(game) and not game.is_over() {
+  is_called_off = was_racing and has_only_computers_racing(@members)
+  if not is_called_off and edit @race is some(game) and not game.is_over() {
     events = game.withdraw(leaving)
     return farewell + @announce(events)
   }
 
-  @race = none  // Its result would name a player who's gone.
+  @race = none  // Even a finished race goes, since its result would name a player who's gone.
   for edit member in @members {
     member.pod = none
     member.key = none
   }
 
-  farewell
+  if not is_called_off { return farewell }
+  @turn_began = Clock.monotonic()
+  farewell + @tell_all("The race is called off. Type start for another.\n")
+}
+
+fn has_only_computers_racing(members: [Member]) -> Bool {
+  members.any(member => member.pod is not none)
+    and members.all(member => member.pod is none or not member.is_person())
 }
 
 pub fn Room.is_racer(self, client: ClientId) -> Bool {
@@ -473,11 +495,10 @@ pub fn Room.end_turn(edit self, client: ClientId) -> List<Message> {
   @tell_all("{@member(client).name} ends the turn.\n") + @announce(events)
 }
 
-// Plays each computer's turn as it comes, so the race never waits for one. If there's no person
-// left, the room is about to go, and nobody would see it.
+// Plays each computer's turn as it comes, so the race never waits for one.
 pub fn Room.play_computers(edit self) -> List<Message> {
   claim @members == old @members
-  claim not @is_computers_turn() or every member in @members { member.player is :computer(_) }
+  claim not @is_computers_turn()
   claim if not (old self).is_computers_turn() { identical(self, old self) }
   claim @has_left_people_alone(old self)
 
@@ -485,7 +506,7 @@ pub fn Room.play_computers(edit self) -> List<Message> {
   claim if old @race is some(before) { @race is some(after) and after.day <= before.day + 1 }
 
   var messages = List<Message>()
-  while @has_person() and @moving_computer() is some((pod, level)) {
+  while @moving_computer() is some((pod, level)) {
     invariant @members == old @members and @has_left_people_alone(old self)
     invariant if old @race is some(before) and @race is some(game) and game.day != before.day {
       game.day == before.day + 1 and every member in @members {

@@ -1183,3 +1183,117 @@ test "a racer can't say her key while it works" with scenarios {
     expect_heard(["ann", "bob"], "say {key}\n", "ann says: {key}\n")
   })
 }
+
+const put_out: Str = "You've missed too many turns in a row.\n"
+
+// Lets the turn that has just begun run out, and returns what each of these people hears of that.
+fn wait_out_turn(names: [Str]) -> List<Text> {
+  for name in names { _ = receive(name) }
+  var news = ""
+  for _ in 0..62 {
+    if news == "" { news = receive(names[0]) }
+  }
+
+  [news] + names[1..].map(name => receive(name))
+}
+
+// Ann ends her turn, and Bob types these lines on his and lets it run out.
+fn bob_dawdles(lines: Str) -> List<Text> {
+  _ = send("ann", "end\n")
+  expect not send("bob", lines).contains("No:")
+  wait_out_turn(["ann", "bob"])
+}
+
+fn is_bob_out_of_time(heard: [Text]) -> Bool {
+  heard.all(news => news.starts_with("bob is out of time.\n"))
+}
+
+test "a player who misses a third turn in a row is put out, though he looks, tries and talks"
+    with scenarios {
+  with_server(() => {
+    key = start_race_for_keys(["ann", "bob"])[1]
+    lines = each("look\nsay hm\n", "try m w\n")
+    for _ in 1..=2 { expect is_bob_out_of_time(bob_dawdles(lines)) }
+
+    heard = bob_dawdles(lines)
+    expect heard[1] == "{put_out}bob leaves.\n"
+    expect heard[0].starts_with("bob leaves.\nNight falls") and heard[0].contains("\nDay 4 ")
+    expect heard[0].ends_with(own_prompt)
+
+    expect send("bob", "resume arctic {key}\n") == wrong_key
+    expect send("bob", "join arctic bob\n").ends_with("You can watch it, and play in the next.\n")
+  })
+}
+
+test "a shove or a swim breaks a row of missed turns, though that turn runs out" with scenarios {
+  with_server(() => {
+    start_race(["ann", "bob"])
+    move = each("swim 1 d2\n", "shove m w\n")
+    for day in 1..=5 {
+      expect is_bob_out_of_time(bob_dawdles(if day == 3 { move } else { "look\nsay hm\n" }))
+    }
+
+    expect bob_dawdles("")[1] == "{put_out}bob leaves.\n"
+  })
+}
+
+test "a row of missed turns doesn't carry over into the next race" with scenarios {
+  with_server(() => {
+    start_race(["ann", "bob"])
+    for _ in 1..=2 { expect is_bob_out_of_time(bob_dawdles("")) }
+    idle_for(16, ["ann", "bob"])
+    for _ in 19..=20 { expect is_bob_out_of_time(bob_dawdles("")) }
+
+    _ = send("ann", "start 1\n")
+    idle_for(each(0, 2), ["ann", "bob"])
+    for _ in 0..2 { expect is_bob_out_of_time(bob_dawdles("")) }
+    expect bob_dawdles("")[1] == "{put_out}bob leaves.\n"
+  })
+}
+
+test "somebody who has only computers is put out only once another person comes" with scenarios {
+  with_server(() => {
+    _ = start_with_computers("add hal\n")
+    for _ in 0..4 {
+      expect wait_out_turn(["ann"])[0].starts_with("ann is out of time.\n")
+    }
+
+    gather("arctic", ["wes"])
+    expect wait_out_turn(["ann", "wes"]) == ["{put_out}ann leaves.\n", "ann leaves.\n{called_off}"]
+  })
+}
+
+test "a player is put out for missed turns whichever of the two is away, and though he resumed"
+    with scenarios {
+  with_server(() => {
+    key = start_race_for_keys(["ann", "bob"])[1]
+    for _ in 1..=2 { expect is_bob_out_of_time(bob_dawdles("")) }
+    _ = send("ann", "end\n")
+    close("bob")
+    expect send("bob", "resume arctic {key}\n").ends_with(own_prompt)
+    wait(30s)
+    if each(false, true) {
+      close("ann")
+      expect wait_out_turn(["bob"]) == ["{put_out}bob leaves.\n"]
+    } else {
+      close("bob")
+      expect wait_out_turn(["ann"])[0].starts_with("bob leaves.\nNight falls")
+    }
+  })
+}
+
+test "a player who's put out keeps his connection for an hour, however long he had been silent"
+    with scenarios {
+  with_turns_of(900, () => {
+    players: List<Str> = ["ann", "bob"]
+    start_race(players)
+    _ = send("ann", each("", "loo"))
+    expect not listen_for(74, players)["ann"].contains("ann leaves.")
+    wait(70s)
+    expect receive("ann") == "{put_out}ann leaves.\n"
+    wait(59m)
+    expect receive("ann") == ""
+    wait(1m)
+    expect receive("ann") == "You've been silent too long. Goodbye.\n"
+  })
+}

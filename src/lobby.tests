@@ -58,8 +58,8 @@ fn Caller.line_for(self, action: Action, who: Guest) -> Text {
     :start => "start 1"
     :look => "look p0"
     :say => "say {"x".repeat(252)}"
-    :shove(n) => "shove {Char('a' + n / 4 % 14)} {"nesw"[n % 4..n % 4 + 1]}"
-    :swim(n) => "swim {1 + n % 3} {Char('a' + n / 3 % 10)}{1 + n / 30 % 2}"
+    :shove(n) => Move.shove(n).line()
+    :swim(n) => Move.swim(n).line()
     :end => "end"
   }
 }
@@ -279,6 +279,14 @@ type Move = shove(u8) | swim(u8) | end
 type Mishap = play(Move) | hang_up | resume | guess | quit | pause(Pause)
 type Presence = connected | away(seconds: Int) | gone
 
+fn Move.line(self) -> Text {
+  match self {
+    :shove(n) => "shove {Char('a' + n / 4 % 14)} {"nesw"[n % 4..n % 4 + 1]}"
+    :swim(n) => "swim {1 + n % 3} {Char('a' + n / 3 % 10)}{1 + n / 30 % 2}"
+    :end => "end"
+  }
+}
+
 // Three players race in `shaky`, where they drop and resume. The same race is run in `steady`,
 // where nobody's connection ends, and a player types leave when the ticket's rules say that they
 // forfeit.
@@ -300,13 +308,7 @@ test "a race with drops and resumes is the race without them, and keys stay priv
   for (seat, mishap) in steps {
     match mishap {
       :play(move) if presence[seat] is :connected => {
-        action: Action = match move {
-          :shove(n) => :shove(n)
-          :swim(n) => :swim(n)
-          :end => :end
-        }
-
-        line = Caller { client: players[seat] }.line_for(action, seat)
+        line = move.line()
         expect reply_to(edit shaky, players[seat], line) == reply_to(edit steady, twins[seat], line)
       }
       :hang_up if presence[seat] is :connected => {
@@ -429,6 +431,74 @@ test "a race with computers is the same, however long its person takes and howev
 
     for line in [Caller { client: ann }.line_for(:shove(shove), 0), "end"] {
       expect reply_to(edit slow, ann, line) == reply_to(edit quick, twin, line)
+    }
+  }
+}
+
+// A turn in which its player does something that's no move, and then perhaps tries one.
+type Aside = say | look | preview | resume | hang_up_late
+data Turn { aside: Aside, move: Move?, is_watched: Bool }
+
+// The rows are counted here from the replies alone.
+test "a player is put out at their third or later missed turn in a row, if anyone else is there" (
+  count: RivalCount,
+  has_computer: Bool,
+  turns: [Turn; 10],
+) {
+  var lobby = Lobby { turn_limit: 60s }, tx = Tx.for_test()
+  var players = List.filled_by(count, _ => lobby.connect())
+  watcher = lobby.connect()
+  for at, player in players { _ = reply_to(edit lobby, player, "join arctic p{at}") }
+  if has_computer and count < 3 { _ = reply_to(edit lobby, players[0], "add hal") }
+  lobby.run(edit tx, players[0], :start(1))
+  resume_lines = players.map(player => {
+    resume_line_in(lobby.take_outbox(player).text()) else panic("no key was given")
+  })
+
+  var racing = List.filled_by(count, seat => seat), rows = [0; 3]
+  days = if has_computer { 5 } else { 10 }  // A whale can't cross the sea in five.
+  for day in 0..days {
+    for seat in copy racing {
+      Turn { aside, move, is_watched } = turns[(day + 3 * seat) % 10]
+      _ = reply_to(edit lobby, watcher, if is_watched { "join arctic wes" } else { "leave" })
+      match aside {
+        :say => _ = reply_to(edit lobby, players[seat], "say hm")
+        :look => _ = reply_to(edit lobby, players[seat], "look")
+        :preview => _ = reply_to(edit lobby, players[seat], "try m w")
+        :resume => {
+          players[seat] = lobby.connect()
+          expect reply_to(edit lobby, players[seat], resume_lines[seat]).contains("is back.")
+        }
+        :hang_up_late => {}
+      }
+
+      has_moved = move is some(tried)
+        and not reply_to(edit lobby, players[seat], tried.line()).starts_with("No:")
+      rows[seat] = if has_moved { 0 } else { rows[seat] + 1 }
+      if move is some(:end) { continue }
+
+      pass_time(edit lobby, 59s)
+      if aside is :hang_up_late { lobby.disconnect(edit tx, players[seat]) }
+      others = racing.filter(other => other != seat).map(other => players[other])
+        + if is_watched { [watcher] } else { [] }
+      for other in others { _ = lobby.take_outbox(other) }
+      pass_time(edit lobby, 1s)
+
+      is_out = rows[seat] >= 3 and not others.is_empty()
+      for other in others {
+        expect lobby.take_outbox(other).text().lines().first()
+          == if is_out { "p{seat} leaves." } else { "p{seat} is out of time." }
+      }
+
+      if aside is :hang_up_late {
+        players[seat] = lobby.connect()
+        expect reply_to(edit lobby, players[seat], resume_lines[seat]).starts_with("No:") == is_out
+      } else {
+        expect lobby.take_outbox(players[seat]).text().contains("missed too many") == is_out
+        expect reply_to(edit lobby, players[seat], "look").contains("aren't in a room") == is_out
+      }
+
+      if is_out { racing.retain(other => other != seat) }
     }
   }
 }

@@ -22,6 +22,7 @@
 14. Nobody can take over or remove a computer during a race, and no room outlasts its last person.
 15. What I say is heard only in my room, as one line that begins with my own name.
 16. Talking is no move. It doesn't use up my shove or a swim, or give anyone more time for a turn.
+17. I'm put out for missed turns only after three in a row, and never wait out more than three missed in a row by a rival.
 
 ## Other rules
 - A floe pushes those that are in its way, and slides past any that are alongside or behind.
@@ -35,6 +36,8 @@
 - A player who types `leave` or `quit` forfeits at once: their whales and score are gone, and they can't rejoin that race. The others play on, even alone, and even if the leaver got every whale home that day. If none of them scores, nobody wins.
 - A racer whose connection ends in any other way is away, and keeps their pod, score, name and place in the room, even alone. Turns and their clock run as usual. A watcher, or a member with no race on, leaves when their connection ends.
 - A player who has been away for the length of a turn forfeits, unless all their whales are home by then. Whoever is away when a race ends counts in its result, and then leaves the room.
+- A turn that runs out while its player is away is missed like any other. If that puts them out, they aren't told.
+- A third missed turn forfeits even on the last day, and even if a whale would then have come up in the bay.
 - Each absence is timed from its own start. If a turn and an absence run out in the same second, the earlier comes first, and the turn if they tie.
 - At most 1,000 players are away at once, apart from the connections. Beyond that, a lost connection forfeits at once.
 - Each player is told a key as a race starts. It's ten random letters or digits, ignores case, and works until they leave or the race ends.
@@ -58,7 +61,7 @@
 - If whales leave no room for a floe's letter, a line below the map names it and its cells.
 - A mistyped line, or one over 256 bytes, is refused and the connection stays open.
 - The server takes 1,000 connections, or fewer if it's short of file descriptors or memory, which it logs as it starts. It drops one that's silent for an hour.
-- The hour of silence doesn't count for a player or a watcher while a race is on in their room, and starts afresh when that race ends or is called off.
+- The hour of silence doesn't count for a player or a watcher while a race is on in their room, and starts afresh when that race ends or is called off, or when they're put out for missed turns.
 - When the server is full, a newcomer takes the place of a connection that has never typed anything. That one has five seconds' grace, unless many have just arrived.
 - A connection that begins as a web request does is closed, so that a web page can't play.
 - Nothing is saved, so stopping the server ends every race.

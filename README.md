@@ -83,6 +83,12 @@ If your connection drops, connect again and type that line. You carry on where y
 
 Turns and their clock run while you're away. After the length of a turn you forfeit, unless all your whales are home. If the race ends first, you count in its result. `leave` and `quit` forfeit at once.
 
+## If you miss your turns
+
+A turn is *missed* if it runs out with no shove or swim accepted. If you miss a third or later turn in a row in one race, you're told `You've missed too many turns in a row.`, and forfeit as if you had typed `leave`. Your connection stays open. Talking, looking, trying and resuming don't break the row, but typing `end` in time does.
+
+That only happens while another person is in the room, even one who's watching or away. Alone, or with only computers, you can miss as many as you like.
+
 ## If you fall behind
 
 You're dropped if you read nothing for a minute while output waits, or if over 256 KB of news is waiting for you, beyond what your connection holds. Others' talk doesn't count toward that. What the others do in a whole race and the first day of the next comes to less, however fast they play. So if you pause for less than a minute and then catch up, you get all your news, in order.
@@ -120,9 +126,13 @@ You're dropped if you read nothing for a minute while output waits, or if over 2
 - In the rules of a race, no shove, swim, end of a turn or forfeit can panic.
 
 **Dropping and resuming**
-- Marking a player as away, or taking them back, changes nothing in the race or its clock, and nobody's name, pod or key.
+- Marking a player as away, or taking them back, changes nothing in the race or its clock, and nobody's name, pod, key or missed turns.
 - A room accepts a resume exactly when a race is on, the key is one of its players', and that player hasn't resumed too often in the last minute. The new connection takes that player's place, and nobody else's.
 - A room finds a player to have been away too long only after the length of a turn, and never with all their whales home. It always finds a turn or an absence that has run out, if there's one.
+
+**Missed turns**
+- A room notes a turn that runs out as missed exactly when it had no shove or swim, and against its own player. A new race starts with none.
+- When a turn has run out, a room finds that its player forfeits exactly when it had no shove or swim, their last two were missed, and another person is in the room. Putting them out is only tested.
 
 **Computers**
 - A computer's shove and swims are never refused, and choosing them can't panic. The race applies them by the same rules as a person's. Its turn moves no other pod's whale, and then passes to the pod that's next.

@@ -52,6 +52,8 @@ pub const help_text: Str = """
   - You can't leave any whale without open water in reach.
   - A crack one cell wide freezes after two nights unused. Floes crush new ice.
   If you lose your connection, you have the length of a turn to resume your race.
+  If three of your turns in a row run out with no shove or swim, you forfeit,
+  unless there's no other person in the room.
   A computer takes one of a room's four places, and plays by the same rules. An
   easy one shoves only when it's stuck. A hard one also shoves to close your way.
   A race is called off if only computers are left in it.

@@ -11,7 +11,11 @@ import ./room { ClientId, Message, Room }
 const max_away = 1000
 const output_added = tasks.Notify.new()
 
-data Client { outbox: Outbox = Outbox(), room: Name? = none }
+data Client {
+  outbox: Outbox = Outbox(),
+  room: Name? = none,
+  put_out_at: MonotonicTime? = none,  // When they were last put out of a race for missing turns.
+}
 
 pub shared port Shared = SharedState<Lobby>
 
@@ -53,10 +57,17 @@ fn Lobby.overdue_rooms(self, now: MonotonicTime) -> List<Name> {
 // A player may have moved, or the room may have emptied, since it was found to be overdue.
 fn Lobby.run_timers(edit self, edit tx: Tx, room_name: Name, now: MonotonicTime) {
   while @rooms.get(room_name)?.overdue_timer(now, @turn_limit) is some(timer) {
-    @change_room(edit tx, room_name, place => match timer {
-      :turn => place.end_overdue_turn()
-      :absence(client) => place.leave(client)
-    })
+    match timer {
+      :turn => @change_room(edit tx, room_name, place => place.end_overdue_turn())
+      :last_chance(client) if @clients.has(client) => {
+        @tell(edit tx, client, "You've missed too many turns in a row.\n")
+        @leave(edit tx, client, room_name)
+        @clients.at_to_edit(client).put_out_at = now
+      }
+      // These players are away, so they have no connection.
+      :last_chance(client) | :absence(client) =>
+        @change_room(edit tx, room_name, place => place.leave(client))
+    }
   }
 }
 
@@ -193,9 +204,10 @@ fn Lobby.tell_last(edit self, edit tx: Tx, client: ClientId, text: Str) {
 // Wakes a client's task when something is added to its outbox.
 pub fn output_signal(client: ClientId) -> tasks.Notify { output_added.derive(Int(client)) }
 
-// The latest time at which a race was on in the client's room.
+// The latest time at which a race was on in the client's room, or in the one they were put out of.
 pub fn Lobby.last_raced(self, client: ClientId, now: MonotonicTime) -> MonotonicTime? {
-  @rooms.at(try @clients.at(client).room).last_raced(now)
+  room_name = @clients.at(client).room else return @clients.at(client).put_out_at
+  @rooms.at(room_name).last_raced(now)
 }
 
 pub fn Lobby.has_output(self, client: ClientId) -> Bool {

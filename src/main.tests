@@ -475,34 +475,40 @@ test "players who wait out four long turns aren't dropped, but somebody in no ro
 
 test "the hour of silence stops for all in a room while its race is on, and then starts afresh"
     with scenarios {
-  with_turns_of(120, () => {
+  with_turns_of(900, () => {
     unfinished_line = each("", "loo", "x".repeat(300))
     minutes_before = each(0, 50)
     is_abandoned = each(false, true)
 
-    gather("arctic", ["ann", "bob"])
+    racers: List<Str> = ["ann", "bob", "cy"]
+    gather("arctic", racers)
     _ = send("ann", unfinished_line)
-    _ = listen_for(minutes_before, ["ann", "bob"])
+    _ = listen_for(minutes_before, racers)
     _ = send("bob", "start 1\n")
     gather("arctic", ["watcher"])
     _ = send("watcher", unfinished_line)
     gather("baffin", ["elsewhere"])
 
-    // Forty turns take eighty minutes.
-    heard = listen_for(78, ["ann", "bob", "watcher", "elsewhere"])
+    // Each racer may miss two turns, which takes ninety minutes.
+    heard = listen_for(78, racers + ["watcher", "elsewhere"])
     for name, news in heard {
       expect news.contains("silent too long") == (name == "elsewhere")
     }
 
     if is_abandoned {
-      _ = send("ann", "\nleave\n")
-      _ = send("bob", "leave\n")
+      for name in racers { _ = send(name, "\nleave\n") }
+    } else {
+      _ = send("ann", "\n")
+      _ = send("cy", "end\n")
+      idle_for(16, racers)
+      _ = send("ann", unfinished_line)
+      _ = listen_for(89, racers + ["watcher"])
     }
 
     while not receive("watcher").contains("The race is over.") {}
     ended = Clock.monotonic()
     silent: List<Str> = if is_abandoned { ["watcher"] } else { ["watcher", "ann"] }
-    _ = listen_for(30, ["ann", "bob"])
+    _ = listen_for(30, racers)
     _ = send("bob", "\n")
     wait(59m + 50s - (Clock.monotonic() - ended))
     for name in silent { expect receive(name) == "" }
@@ -698,7 +704,8 @@ test "a lone racer finds the same map, and her key works until she gives up" wit
 test "a key is new for each player and race, and stops working when its race ends" with scenarios {
   with_server(() => {
     keys = start_race_for_keys(["ann", "bob"])
-    _ = listen_for(41, ["ann", "bob"])
+    idle_for(20, ["ann", "bob"])
+    for name in ["ann", "bob"] { _ = receive(name) }
     expect send("other", "resume arctic {keys[0]}\n").ends_with(wrong_key)
 
     next_keys = [key_in(send("ann", "start 1\n")), key_in(receive("bob"))]
@@ -1179,7 +1186,8 @@ test "a racer can't say her key while it works" with scenarios {
 
     expect receive("bob") == ""
     expect_heard(["ann", "bob"], "say resume arctic KEY\n", "ann says: resume arctic KEY\n")
-    _ = listen_for(41, ["ann", "bob"])
+    idle_for(20, ["ann", "bob"])
+    for name in ["ann", "bob"] { _ = receive(name) }
     expect_heard(["ann", "bob"], "say {key}\n", "ann says: {key}\n")
   })
 }

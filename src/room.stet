@@ -3,7 +3,7 @@ import rate_limit { Window, WindowLimit }
 import ./command { Level, Name, Remark, Shove, Swim }
 import ./computer
 import ./generate { PodCount, Seed }
-import ./race { Event, Race }
+import ./race { Day, Event, Race }
 import ./refusal { Refusal }
 import ./report { Players }
 import ./resume_key { ResumeKey }
@@ -20,8 +20,9 @@ const resume_limit = WindowLimit { n: 20, per: 1m }
 pub type ClientId = distinct Int
 pub data Message { to: ClientId, text: Text }
 
-// What can run out of time: the turn, or the wait for a player who's away.
-pub type Timer = turn | absence(ClientId)
+// What can run out of time: the turn, or the wait for a player who's away. A last chance is a turn
+// that its player forfeits by missing.
+pub type Timer = turn | last_chance(ClientId) | absence(ClientId)
 
 // For a person who's away, the client is the connection that they lost.
 type Player = person(ClientId) | computer(Level)
@@ -32,6 +33,7 @@ data Member {
   pod: Pod? = none,  // A member who joined after the race began has no pod, and watches.
   key: ResumeKey? = none,
   away_since: MonotonicTime? = none,
+  missed_days: List<Day> = [],  // When their turn in this race ran out with no shove or swim.
   recent_resumes: Window = Window(),
 }
 
@@ -284,12 +286,14 @@ pub fn Room.resume(
       and owner.recent_resumes.remaining(resume_limit, now) > 0)
   claim identical(self, Room { ..old self, members: @members })
 
-  // Everyone keeps their pod and key, and their connection unless it was their key that was given.
+  // Everyone keeps their pod, key and missed turns, and their connection unless it was their key
+  // that was given.
   claim @members.size == (old @members).size and every at, before in old @members {
     after = @members[at]
     after.name == before.name
       and after.pod == before.pod
       and after.key == before.key
+      and after.missed_days == before.missed_days
       and if succeeds and after.client() == client {
         before.has_key(key)
           and not after.is_away()
@@ -339,7 +343,10 @@ pub fn Room.start(edit self, client: ClientId, seed: Seed) -> List<Message> {
   claim if fails { identical(self, old self) }
   claim if succeeds {
     @members.size == (old @members).size and every at, member in @members {
-      member.player == (old @members)[at].player and member.pod is some(pod) and Int(pod) == at
+      member.player == (old @members)[at].player
+        and member.pod is some(pod)
+        and Int(pod) == at
+        and member.missed_days.is_empty()
     }
   }
 
@@ -351,6 +358,7 @@ pub fn Room.start(edit self, client: ClientId, seed: Seed) -> List<Message> {
   var instructions = List<Message>()
   for at in 0..@members.size {
     @members[at].pod = Pod.all[at]
+    @members[at].missed_days = []
     if @members[at].client() is some(to) {
       key = ResumeKey()
       instructions.push(Message { to, text: key.instructions(@name) })
@@ -581,6 +589,36 @@ spec fn Room.has_stayed_away(
     and now - since >= turn_limit
 }
 
+// Whether it's this person's turn, they haven't shoved or swum in it, they missed their last two,
+// and another person is in the room.
+spec fn Room.is_missing_third_turn(self, client: ClientId) -> Bool {
+  @race is some(game)
+    and @is_turn_of(client)
+    and game.may_shove
+    and (any member in @members {
+      member.player == :person(client)
+        and (any day in member.missed_days { day == game.day - 1 })
+        and any day in member.missed_days { day == game.day - 2 }
+    })
+    and any other in @members { other.player is :person(id) and id != client }
+}
+
+// The timer of the turn that's being played.
+fn Room.turn_timer(self) -> Timer {
+  claim result is not :absence(_)
+  claim every client: ClientId {
+    (result == :last_chance(client)) == @is_missing_third_turn(client)
+  }
+
+  game = @game()
+  pod = game.turn else return :turn
+  mover = @player_of(pod)
+  client = mover.client() else return :turn
+  has_missed_two = [1, 2].all(ago => mover.missed_days.any(day => day == game.day - ago))
+  has_company = @members.any(member => member.is_person() and member.client() != client)
+  if game.may_shove and has_missed_two and has_company { :last_chance(client) } else { :turn }
+}
+
 // Of the timers that have run out, this is the one that ran out first. The order matters, since the
 // end of a turn can bring a whale home or end the race, and either saves a player who's away.
 pub fn Room.overdue_timer(self, now: MonotonicTime, turn_limit: Duration) -> Timer? {
@@ -591,16 +629,30 @@ pub fn Room.overdue_timer(self, now: MonotonicTime, turn_limit: Duration) -> Tim
     }
   }
 
-  claim if result is some(:turn) { @is_turn_overdue(now, turn_limit) }
+  // Or else it's as their third missed turn in a row runs out, and then they always are.
+  claim if result is some(:last_chance(client)) {
+    @is_turn_overdue(now, turn_limit) and @is_missing_third_turn(client)
+  }
+
+  claim if result is some(:turn) {
+    @is_turn_overdue(now, turn_limit)
+      and every client: ClientId { not @is_missing_third_turn(client) }
+  }
+
   claim (result is none)
     == (not @is_turn_overdue(now, turn_limit)
       and every member in @members { not @has_stayed_away(member, now, turn_limit) })
 
   if not @is_racing() { return none }
+  of_turn = @turn_timer()
   var timers: List<(Timer, MonotonicTime)> = [
-    (:turn, @turn_began else panic("a race has no clock")),
+    (of_turn, @turn_began else panic("a race has no clock")),
   ]
   for at, member in @members {
+    invariant every each in timers {
+      each.0 is :absence(_) or (each.0 == of_turn and @turn_began == each.1)
+    }
+
     invariant every earlier in @members[..at] {
       if @has_stayed_away(earlier, now, turn_limit) {
         any each in timers { now - each.1 >= turn_limit }
@@ -622,9 +674,25 @@ pub fn Room.overdue_timer(self, now: MonotonicTime, turn_limit: Duration) -> Tim
 pub fn Room.end_overdue_turn(edit self) -> List<Message> {
   // Running out of time costs a player the rest of one turn, and nothing more.
   claim old @race is some(before) and @race is some(after) and after.is_after_turn(before)
-  claim @members == old @members
+
+  // It's noted as missed if it had no shove or swim, and nothing else about any member changes.
+  claim old @race is some(game)
+    and @members.size == (old @members).size
+    and every at, before in old @members {
+      @members[at]
+        == if before.pod == game.turn and game.may_shove {
+          Member { ..before, missed_days: before.missed_days + [game.day] }
+        } else {
+          before
+        }
+    }
 
   pod = @game().turn else panic("a finished race is overdue")
+  if @game().may_shove {
+    day = @game().day
+    @player_of(pod).missed_days.push(day)
+  }
+
   events = @game().end_turn(pod) catch _ { panic("a pod couldn't end its own turn") }
   @tell_all("{@players()[pod]} is out of time.\n") + @announce(events)
 }
@@ -662,6 +730,10 @@ fn Room.players(self) -> Players {
 fn Room.member(self, client: ClientId) -> edit Member {
   @members.first_where(member => member.client() == client)
     else panic("the client isn't in this room")
+}
+
+fn Room.player_of(self, pod: Pod) -> edit Member {
+  @members.first_where(member => member.pod == pod) else panic("a pod has no player")
 }
 
 fn Room.present(self) -> List<ClientId> {

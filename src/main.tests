@@ -1113,6 +1113,33 @@ test "when people talk at once, they all hear the same whole lines in the same o
   })
 }
 
+const said_too_much: Str = "No: you've said too much. Try again shortly.\n"
+
+test "a person may say ten lines in thirty seconds, and a resume gives her no more" with scenarios {
+  with_server(() => {
+    key = start_race_for_keys(["ann", "bob"])[0]
+    start = Clock.monotonic()
+    lines = List.filled_by(10, i => "say {i + 1}\n").join("")
+    heard = lines.replace("say", "ann says:")
+    expect send("ann", "say\n{lines}") == "No: give some words, as in say good luck.\n{heard}"
+    expect send("ann", "say 11\n") == said_too_much
+    expect receive("bob") == heard
+
+    expect send("ann", "say {key}\n") == "No: that has your key in it. Keep it to yourself.\n"
+    expect send("ann", "shove M w\n").starts_with("ann shoves M west.\n")
+    _ = receive("bob")
+    expect_heard(["bob", "ann"], "say hi\n", "bob says: hi\n")
+
+    close("ann")
+    expect send("ann", "resume arctic {key}\n").contains("ann is back.")
+    wait_until(start, 25s)
+    expect send("ann", "say 12\n") == said_too_much
+    _ = receive("bob")
+    wait_until(start, 35s)
+    expect_heard(["ann", "bob"], "say 13\n", "ann says: 13\n")
+  })
+}
+
 const long_line: Text = "say {"x".repeat(252)}\n"
 
 // This person says a quarter of a megabyte, and hears all of it.

@@ -72,10 +72,51 @@ def race_in_flood(room, pause):
     assert heard.count("Your turn: shove, swim or end.\n") == 3
 
 
+def flood_steadily(player, is_done):
+    while not is_done.wait(0.05):
+        player.send("\n".join([f"say {LONGEST}"] * 50))
+    player.send("leave")
+
+
+def trickle_until_turn(player):
+    """Reads 2,000 bytes a second, and returns when that finds the player's turn."""
+    heard = b""
+    while b"Your turn" not in heard:
+        time.sleep(0.1)
+        received = player.socket.recv(200)
+        assert received, "ann was disconnected"
+        heard += received
+    return time.monotonic()
+
+
+def wait_for_turn_in_flood():
+    bob, ann = gather("trickle", ["bob", "ann"])
+    bob.send("start 1")
+    bob.read_reply()
+    cy, is_done = Player("cy"), threading.Event()
+    cy.send("join trickle cy")
+    with concurrent.futures.ThreadPoolExecutor(4) as pool:
+        jobs = [pool.submit(flood_steadily, cy, is_done), pool.submit(cy.read_until, "cy leaves."),
+                pool.submit(bob.read_until, "cy leaves.")]
+        told = pool.submit(trickle_until_turn, ann)
+        time.sleep(10)
+        ended = time.monotonic()
+        bob.send("end")
+        concurrent.futures.wait([told], timeout=5)
+        is_done.set()
+
+    for job in jobs:
+        job.result()
+    delay = told.result() - ended
+    print(f"At 2,000 bytes a second, her turn reached her in {delay:.1f} s.")
+    assert delay < 5
+
+
 def main():
     with running_server():
         for room, pause in [("fast", 0), ("slow", 0.02), ("stalled", None)]:
             race_in_flood(room, pause)
+        wait_for_turn_in_flood()
 
 
 main()

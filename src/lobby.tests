@@ -274,7 +274,7 @@ test "a connection that has been replaced can't act on a line that was already o
 }
 
 type Seat = Int where 0 <= it < 3
-type Pause = Int where 0 <= it < 4  // in steps of 20 seconds, so that deadlines often coincide
+type Pause = Int where 0 <= it < 4  // in even steps, so that deadlines often coincide
 type Move = shove(u8) | swim(u8) | end
 type Mishap = play(Move) | hang_up | resume | guess | quit | pause(Pause)
 type Presence = connected | away(seconds: Int) | gone
@@ -499,6 +499,63 @@ test "a player is put out at their third or later missed turn in a row, if anyon
       }
 
       if is_out { racing.retain(other => other != seat) }
+    }
+  }
+}
+
+type LineCount = Int where 1 <= it <= 12
+type Chatter = say(LineCount) | say_key | rejoin | resume | next_race | pause(Pause)
+
+// The model is just the times of each person's accepted lines.
+test "each person is heard for ten lines in any thirty seconds, whatever anyone does meanwhile" (
+  steps: [(Seat, Chatter); 16],
+) {
+  var lobby = Lobby { turn_limit: 60s }, tx = Tx.for_test()
+  var people = start_race(edit lobby, "arctic", 3), resume_lines = List<Text?>.filled(3, none)
+  var said_at = List.filled(3, List<Int>()), seconds = 0
+  for (seat, chatter) in steps {
+    for at, person in people {
+      resume_lines[at] = resume_line_in(lobby.take_outbox(person).text()) else resume_lines[at]
+    }
+
+    match chatter {
+      :say(count) => for _ in 0..count {
+        is_allowed = said_at[seat].count(then => seconds - then < 30) < 10
+        if is_allowed { said_at[seat].push(seconds) }
+        heard = if is_allowed { "p{seat} says: hi\n" } else { "" }
+        expect reply_to(edit lobby, people[seat], "say hi")
+          == if is_allowed { heard } else { "No: you've said too much. Try again shortly.\n" }
+        for other in people {
+          if other != people[seat] { expect lobby.take_outbox(other).text() == heard }
+        }
+      }
+      :say_key => if resume_lines[seat] is some(line) {
+        expect reply_to(edit lobby, people[seat], "say {line}").contains("has your key in it")
+      }
+      :rejoin => {
+        for line in ["leave", "join arctic p{seat}"] {
+          _ = reply_to(edit lobby, people[seat], line)
+        }
+
+        said_at[seat].clear()
+        resume_lines[seat] = none
+      }
+      :resume => if resume_lines[seat] is some(line) {
+        lobby.disconnect(edit tx, people[seat])
+        people[seat] = lobby.connect()
+        expect reply_to(edit lobby, people[seat], line).starts_with("p{seat} is back.")
+      }
+      :next_race => {
+        while people.any(person => lobby.rooms.at("arctic").is_racer(person)) {
+          for person in people { _ = reply_to(edit lobby, person, "end") }
+        }
+
+        lobby.run(edit tx, people[seat], :start(1))
+      }
+      :pause(count) => {
+        _ = tasks.sleep(10s * count)
+        seconds += 10 * count
+      }
     }
   }
 }

@@ -1,9 +1,7 @@
 # Notes
 
 ## Open questions about the spec
-- **Should somebody who can't keep up hear everything that's said?** The ticket tells the whole room, with no limit, but then a flood of talk would drop a racer, against rule 9. Taken as no: they miss the talk, and nobody is told. The alternative is a limit on how often a person may talk, which would refuse lines that everyone could have heard.
-- **May a racer say their own key?** The ticket takes any plain text, but that would show it to the room, against rule 10. Taken as no. The alternative is to leave it to the player.
-- **Are Unicode's line separators and direction marks plain text?** Taken as yes, since the ticket doesn't list them as control characters. A line ends only at a line feed, but a client that obeys them could draw it oddly.
+None.
 
 ## Rules that must always hold
 1. Floes keep their shapes, and never overlap each other or land.
@@ -23,6 +21,7 @@
 15. What I say is heard only in my room, as one line that begins with my own name.
 16. Talking is no move. It doesn't use up my shove or a swim, or give anyone more time for a turn.
 17. I'm put out for missed turns only after three in a row, and never wait out more than three missed in a row by a rival.
+18. Nobody else can use up my lines of talk.
 
 ## Other rules
 - A floe pushes those that are in its way, and slides past any that are alongside or behind.
@@ -52,9 +51,9 @@
 - A race that would be left to computers is called off even on its last day, or when a computer has every whale home. The leaver isn't told. If the last racer leaves a race with no computer in it, it ends with a result as usual.
 - In two-pod races on seas 0 to 99, once in each seat, a hard computer wins at least 170 of the 200 outright against a player who follows easy's rule.
 - With 50 rooms each racing three hard computers as fast as their people can type `end`, a `look` in another room is answered within a second. So it is as 490 racers leave their races to computers at once.
-- What's said is all that follows the word `say`, less the spaces at either end. It has to be UTF-8 with nothing from U+0000 to U+001F or U+007F to U+009F, so a tab is refused even at an end. Missing or unfit text is refused for that reason even outside a room.
-- Somebody who can't keep up misses whole lines of others' talk, in a race or not. Talk waits while it would leave over 16 KB on its way to them, and is left out after a quarter of a second of that, or if 64 KB of it is waiting. They still get all other news, and their own words, in order.
-- While a race is on, `say` refuses text that has the speaker's own key in it, in any case.
+- What's said is all that follows the word `say`, less the spaces at either end. It has to be UTF-8 with nothing from U+0000 to U+001F or U+007F to U+009F, so a tab is refused even at an end. Unicode's separators and direction marks are plain text. Missing or unfit text is refused for that reason even outside a room.
+- Somebody who can't keep up misses whole lines of others' talk, in a race or not, and isn't told. Talk waits while it would leave over 16 KB on its way to them, and is left out after a quarter of a second of that, or if 64 KB of it is waiting. They still get all other news, and their own words, in order.
+- While a race is on, `say` refuses text that has the speaker's own whole key in it, in any case.
 - A finished race can be looked at until the next starts or one of its players leaves. That includes a computer that's removed, and a player who was away and leaves as the race ends.
 - A whale that comes up by itself takes the place that's fewest rows and columns away, then the westernmost, then the northernmost. If that's in the bay, it scores.
 - Where whales share a cell, the map draws one of them, from the marked pod if it can. The lines below the map place them all.

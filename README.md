@@ -53,6 +53,8 @@ A refused command is answered by a line that begins with `No:`, and changes noth
 
 Any person in a room can type `say good luck` at any time, even while watching. Everyone who's there hears one line, `ann says: good luck`. It's no move, and the turn's clock runs on. The text can be in any script, in UTF-8, but can't have a control character such as a tab, and the whole line has to fit in 256 bytes. During a race, it's refused if it has your key in it.
 
+You can say 10 lines in any 30 seconds. More get `No: you've said too much. Try again shortly.`, and nobody else hears them. The other refusals come first, and refused lines don't count. The count is your own. It lasts through a resume and a new race, and begins afresh when you join a room.
+
 Nothing that's said is kept, so somebody who's away or joins later never hears it. Computers don't answer.
 
 If a flood of talk comes faster than you can take it, you miss some of it. You still get all the news of the race, and you aren't dropped.
@@ -145,7 +147,8 @@ You're dropped if you read nothing for a minute while output waits, or if over 2
 **Talking**
 - What you say is addressed to the people in your room who aren't away, and to nobody else.
 - It's one line: your name, `says:` and your text, with no line feed inside it. A client may still wrap it, or break it at a Unicode line separator.
-- Talking changes nothing in any room, so no race, shove, swim or clock.
+- A room accepts what you say exactly when it doesn't have your working key in it and your count has a line left, and then counts it. A resume or a new race leaves your count as it was.
+- Talking changes nothing in any room but your own count, so no race, shove, swim or clock, and nobody else's lines.
 - You're dropped for falling behind exactly when over 256 KB of news is waiting for you, and talk doesn't count toward that. That others can't cause so much news in a minute is only tested.
 
 **Where the proofs stop.** They're about the rules in a race, and about how a room applies them. They don't cover the code around those, or show that a call ends. So these are only tested:
@@ -157,13 +160,13 @@ You're dropped if you read nothing for a minute while output waits, or if over 2
 - Starting the clocks and acting on them, which of two that have run out comes first, and sending away those who are still absent when a race ends.
 - Asking a room to play its computers after each change, and ending the room when its last person leaves.
 - That a computer plays at the level you asked for, and makes the moves that it chose. Which shove it picks, the order of its whales, where a hard one swims, and how well and how fast it plays. That it uses no clock and no random numbers is checked by the compiler.
-- Dropping a connection that's silent for an hour, and the numbers in the limits on connections, joins, resumes and players who are away.
+- Dropping a connection that's silent for an hour, and the numbers in the limits on connections, joins, resumes, talk and players who are away.
 - The layout of new seas, and which one a race is on.
 - The map and the messages, including the places, shoves and scores as they're printed.
 
 It's checked at run time that a new floe or whale is put on clear water, and that no connection is in a room twice.
 
-test/play.py plays whole races against a separate referee written from the rules above, including rough ones in which whales are left under the ice and players hang up, resume and drop out. test/fill.py fills the server with 1,000 players, and 1,000 more who are away. test/computers.py has the same referee check 260 races with computers, compares easy's moves with its rule, and counts hard's wins. test/busy.py times a `look` while 50 rooms each race three hard computers, and as 490 racers leave at once. test/flood.py plays turns while two watchers talk without pause. test/pause.py has a watcher read nothing through talk, a whole race and the first day of the next.
+test/play.py plays whole races against a separate referee written from the rules above, including rough ones in which whales are left under the ice and players hang up, resume and drop out. test/fill.py fills the server with 1,000 players, and 1,000 more who are away. test/computers.py has the same referee check 260 races with computers, compares easy's moves with its rule, and counts hard's wins. test/busy.py times a `look` while 50 rooms each race three hard computers, and as 490 racers leave at once. test/flood.py plays turns while two watchers talk without pause, and times a slow reader's turn in a flood. test/pause.py has a watcher read nothing through talk, a whole race and the first day of the next.
 
 ## Where things are
 

@@ -57,6 +57,8 @@ pub const help_text: Str = """
   A computer takes one of a room's four places, and plays by the same rules. An
   easy one shoves only when it's stuck. A hard one also shoves to close your way.
   A race is called off if only computers are left in it.
+  You can say 10 lines in any 30 seconds. You're dropped if you read nothing for
+  a minute while output waits, or fall 256 KB behind.
   Commands:
     join ROOM NAME   enter a room, which is made if it's new
     resume ROOM KEY  get back into your race, with the key given as it started

@@ -180,9 +180,17 @@ fn Lobby.leave(edit self, edit tx: Tx, client: ClientId, room_name: Name) {
 
 // The speaker's own line is the reply to their command, so it's news.
 fn Lobby.say(edit self, edit tx: Tx, client: ClientId, remark: Remark) {
-  claim identical(@rooms, old @rooms)
+  claim every name: Name {
+    before = (old @rooms).get(name)
+    @rooms.has(name) == (before is not none)
+      and if before is some(earlier) and @rooms.get(name) is some(place) {
+        place.is_after_talk(earlier, client)
+      }
+  }
 
-  for message in @rooms.at(@room_of(client)).say(client, remark) {
+  room_name = @room_of(client)
+  messages = @rooms.at_to_edit(room_name).say(client, remark, Clock.monotonic())
+  for message in messages {
     @tell(edit tx, message.to, message.text, if message.to == client { :news } else { :talk })
   }
 }

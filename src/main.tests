@@ -1142,24 +1142,36 @@ test "a person may say ten lines in thirty seconds, and a resume gives her no mo
 
 const long_line: Text = "say {"x".repeat(252)}\n"
 
-// This person says a quarter of a megabyte, and hears all of it.
-fn flood(name: Str) {
-  for _ in 0..10 {
-    expect send(name, long_line.repeat(100)).count("{name} says: ") == 100
+// Di says ten long lines and leaves, and hears all of them. By coming back, he gets ten more.
+fn drop_in() {
+  expect send("di", "join arctic di\n{long_line.repeat(10)}leave\n").count("di says: ") == 10
+}
+
+// Di says 120 KB in a little over two minutes, and these people hear all of it.
+fn flood(listeners: [Str]) {
+  for minute in 0..3 {
+    if minute > 0 { wait(1m) }
+    for _ in 0..15 {
+      drop_in()
+      for name in listeners {
+        expect receive(name).count("di says: {"x".repeat(252)}\n") == 10
+      }
+    }
   }
 }
 
 test "a flood of talk doesn't put out a racer who isn't reading, or cost her any news"
     with scenarios {
-  with_turns_of(300, () => {
+  with_turns_of(600, () => {
     gather("arctic", ["bob", "ann"])
-    if each(false, true) { flood("bob") }
+    if each(false, true) { flood(["bob"]) }
+    wait(1m)
     _ = send("bob", "start 1\n")
-    gather("arctic", ["cy"])
-    flood("cy")
-    close("cy")
-    _ = receive("bob")
-    flood("bob")
+    for _ in 0..2 {
+      flood(["bob"])
+      wait(1m)
+    }
+
     _ = send("bob", "shove m w\nend\n")
     wait(2m)
     expect receive("bob") == ""
@@ -1175,26 +1187,24 @@ test "a flood of talk doesn't put out a racer who isn't reading, or cost her any
 }
 
 test "somebody who keeps up hears all of a flood, though another doesn't" with scenarios {
-  with_server(() => {
+  with_turns_of(300, () => {
     start_race(["ann", "bob", "cy"])
-    for _ in 0..10 {
-      expect_heard(
-        ["ann", "bob"],
-        long_line.repeat(100),
-        "ann says: {"x".repeat(252)}\n".repeat(100),
-      )
-    }
+    flood(["ann", "bob"])
   })
 }
 
 test "a racer's moves are heard in the middle of a flood, whether or not she's keeping up"
     with scenarios {
-  with_server(() => {
+  with_turns_of(300, () => {
     start_race(["ann", "bob"])
-    if each(false, true) { flood("bob") }
+    if each(false, true) { flood(["bob"]) }
+    wait(1m)
     var heard = ""
     _ = tasks.all(
-      () => for _ in 0..20 { heard.add(send("bob", long_line.repeat(10))) },
+      () => for _ in 0..15 {
+        drop_in()
+        heard.add(receive("bob"))
+      },
       () => {
         wait(500ms)
         _ = send("ann", "shove m w\n")

@@ -1,5 +1,5 @@
-// What a client has yet to be sent. Others can talk without limit, so their talk is left out for a
-// client who can't keep up. All else is news, which is never left out.
+// What a client has yet to be sent. Others' talk is left out for a client who can't keep up.
+// All else is news, which is never left out.
 
 // A client that falls further behind than this is disconnected. It has to hold all that others can
 // cause in a minute, since talk may have filled the connection. That's the 60 turns of a race that

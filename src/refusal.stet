@@ -18,6 +18,7 @@ pub table Refusal   | message: Str {
   nothing_to_say    | "give some words, as in say good luck."
   not_plain_text    | "say takes plain text only."
   gives_away_key    | "that has your key in it. Keep it to yourself."
+  said_too_much     | "you've said too much. Try again shortly."
   no_such_floe      | "there's no such floe."
   blocked_by_land   | "land blocks that shove, and nothing moves."
   strands_a_whale   | "that shove would leave a whale with no open water in reach."

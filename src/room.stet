@@ -17,6 +17,9 @@ const join_limit = WindowLimit { n: 20, per: 1m }
 // They hear of each resume too. This limit is each player's own, so nobody else can use it up.
 const resume_limit = WindowLimit { n: 20, per: 1m }
 
+// Talk holds up the news behind it, so with no limit a slow reader would hear of her turn too late.
+const talk_limit = WindowLimit { n: 10, per: 30s }
+
 pub type ClientId = distinct Int
 pub data Message { to: ClientId, text: Text }
 
@@ -35,6 +38,7 @@ data Member {
   away_since: MonotonicTime? = none,
   missed_days: List<Day> = [],  // When their turn in this race ran out with no shove or swim.
   recent_resumes: Window = Window(),
+  recent_lines: Window = Window(),
 }
 
 // A finished race stays until the next starts or one of its players leaves. One that's called off
@@ -49,6 +53,7 @@ pub type Room {
   claim @members.size <= 4
   claim @recent_joins.is_well_formed(join_limit)
   claim every member in @members { member.recent_resumes.is_well_formed(resume_limit) }
+  claim every member in @members { member.recent_lines.is_well_formed(talk_limit) }
 
   // Each person with a pod has a key. A computer has none, and is never away.
   claim every member in @members {
@@ -286,14 +291,15 @@ pub fn Room.resume(
       and owner.recent_resumes.remaining(resume_limit, now) > 0)
   claim identical(self, Room { ..old self, members: @members })
 
-  // Everyone keeps their pod, key and missed turns, and their connection unless it was their key
-  // that was given.
+  // Everyone keeps their pod, key, missed turns and count of lines, and their connection unless it
+  // was their key that was given.
   claim @members.size == (old @members).size and every at, before in old @members {
     after = @members[at]
     after.name == before.name
       and after.pod == before.pod
       and after.key == before.key
       and after.missed_days == before.missed_days
+      and after.recent_lines == before.recent_lines
       and if succeeds and after.client() == client {
         before.has_key(key)
           and not after.is_away()
@@ -347,6 +353,7 @@ pub fn Room.start(edit self, client: ClientId, seed: Seed) -> List<Message> {
         and member.pod is some(pod)
         and Int(pod) == at
         and member.missed_days.is_empty()
+        and member.recent_lines == (old @members)[at].recent_lines
     }
   }
 
@@ -399,7 +406,21 @@ pub fn Room.preview(self, client: ClientId, shove: Shove) -> List<Message> {
   [Message { to: client, text }]
 }
 
-pub fn Room.say(self, client: ClientId, remark: Remark) -> List<Message> {
+// Whether nothing differs but this client's count of lines.
+pub spec fn Room.is_after_talk(self, earlier: Room, client: ClientId) -> Bool {
+  identical(self, Room { ..earlier, members: @members })
+    and @members.size == earlier.members.size
+    and every at, before in earlier.members {
+      @members[at]
+        == if before.player == :person(client) {
+          Member { ..before, recent_lines: @members[at].recent_lines }
+        } else {
+          before
+        }
+    }
+}
+
+pub fn Room.say(edit self, client: ClientId, remark: Remark, now: MonotonicTime) -> List<Message> {
   // It's heard by the people here who aren't away, and by nobody else.
   claim if succeeds {
     every hearer: ClientId {
@@ -420,11 +441,26 @@ pub fn Room.say(self, client: ClientId, remark: Remark) -> List<Message> {
     }
   }
 
-  claim fails == (@is_racing() and @member(client).key is some(own) and own.is_in(remark))
+  spec counted = (old self).member(client).recent_lines
+  spec has_key =
+    (old self).is_racing() and (old self).member(client).key is some(own) and own.is_in(remark)
+  claim fails == (has_key or counted.remaining(talk_limit, now) <= 0)
+  claim if has_key { fails :gives_away_key }
+  claim if succeeds {
+    @member(client).recent_lines.is_after_take(counted, talk_limit, now, 1)
+  }
 
-  speaker = @member(client)
-  if @is_racing() and speaker.key is some(key) and key.is_in(remark) { fail Refusal.gives_away_key }
-  @tell_all("{speaker.name} says: {remark}\n")
+  // So it's no move, and uses up nobody else's lines.
+  claim @is_after_talk(old self, client)
+
+  is_racing = @is_racing()
+  edit speaker = @member(client)
+  if is_racing and speaker.key is some(key) and key.is_in(remark) { fail Refusal.gives_away_key }
+  spec window = speaker.recent_lines
+  decision = speaker.recent_lines.try_take(talk_limit, now)
+  proof rate_limit.take_keeps_well_formed(window, speaker.recent_lines, talk_limit, now, 1)
+  if decision is :wait(_) { fail Refusal.said_too_much }
+  @tell_all("{@member(client).name} says: {remark}\n")
 }
 
 // Whether it's the turn of this client's own pod.

@@ -16,13 +16,16 @@ def shout(player, is_done):
     player.send("leave")
 
 
-def count_own_lines(player):
-    count = 0
+def count_replies(player):
+    """Returns how many lines were answered, of which just the first ten have to be accepted."""
+    accepted = refused = 0
     for line in player.lines:
         if line == f"{player.name} leaves.\n":
-            return count
+            assert accepted == 10
+            return accepted + refused
         assert " says: " not in line or line in SAID
-        count += line.startswith(f"{player.name} says: ")
+        accepted += line.startswith(f"{player.name} says: ")
+        refused += line == "No: you've said too much. Try again shortly.\n"
     raise AssertionError(f"{player.name} was disconnected")
 
 
@@ -49,7 +52,7 @@ def race_in_flood(room, pause):
     is_done, heard, slowest = threading.Event(), [], 0
     with concurrent.futures.ThreadPoolExecutor(5) as pool:
         jobs = [pool.submit(shout, talker, is_done) for talker in talkers]
-        counts = [pool.submit(count_own_lines, talker) for talker in talkers]
+        counts = [pool.submit(count_replies, talker) for talker in talkers]
         jobs.append(pool.submit(read_slowly, ann, pause, is_done, heard))
         try:
             for _ in range(3):
@@ -66,9 +69,9 @@ def race_in_flood(room, pause):
 
     for job in jobs:
         job.result()
-    said = sum(count.result() for count in counts)
-    print(f"With a {room} reader, {said} lines were said, and the slowest day took {slowest:.3f} s.")
-    assert said > 2000 and slowest < 5
+    sent = sum(count.result() for count in counts)
+    print(f"With a {room} reader, {sent} lines were sent, and the slowest day took {slowest:.3f} s.")
+    assert sent > 2000 and slowest < 5
     assert heard.count("Your turn: shove, swim or end.\n") == 3
 
 

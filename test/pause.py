@@ -73,10 +73,9 @@ def pause_through_talk(room, is_narrow):
     ann, bob = racers = gather(room, ["ann", "bob"])
     start(racers)
     cy = watch(room, is_narrow)
-    for _ in range(100):
-        talk(ann, [bob], 10)
+    assert [talk(ann, [bob], 10) for _ in range(100)] == [10] + [0] * 99
     time.sleep(1)
-    talk(ann, [bob], 20)
+    assert talk(ann, [bob], 20) == 0
     di = Player("di")
     for _ in range(15):
         di.send(f"join {room} di")

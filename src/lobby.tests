@@ -289,7 +289,7 @@ fn Move.line(self) -> Text {
 
 // Three players race in `shaky`, where they drop and resume. The same race is run in `steady`,
 // where nobody's connection ends, and a player types leave when the ticket's rules say that they
-// forfeit.
+// forfeit. One who's put out of `steady` for missed turns has to be put out of `shaky` too.
 test "a race with drops and resumes is the race without them, and keys stay private" (
   steps: List<(Seat, Mishap)>,
 ) {
@@ -340,6 +340,7 @@ test "a race with drops and resumes is the race without them, and keys stay priv
         pass_time(edit shaky, 20s)
         pass_time(edit steady, 0s)
         for at, edit state in presence {
+          if steady.clients.at(twins[at]).room is none { state = :gone }
           :away(seconds) = state else continue
           state = if seconds + 20 < 60 { :away(seconds + 20) } else { :gone }
           if state is :gone { _ = reply_to(edit steady, twins[at], "leave") }

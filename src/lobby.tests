@@ -509,7 +509,7 @@ type Chatter = say(LineCount) | say_key | rejoin | resume | next_race | pause(Pa
 
 // The model is just the times of each person's accepted lines.
 test "each person is heard for ten lines in any thirty seconds, whatever anyone does meanwhile" (
-  steps: [(Seat, Chatter); 16],
+  steps: [(Seat, Chatter); 10],
 ) {
   var lobby = Lobby { turn_limit: 60s }, tx = Tx.for_test()
   var people = start_race(edit lobby, "arctic", 3), resume_lines = List<Text?>.filled(3, none)

@@ -53,7 +53,7 @@ def abandon_races(looker):
 def main():
     _, most_files = resource.getrlimit(resource.RLIMIT_NOFILE)
     resource.setrlimit(resource.RLIMIT_NOFILE, (min(most_files, 4096), most_files))
-    with running_server():
+    with running_server(is_alone=True):
         [looker] = gather("quiet", ["ann"])
         looker.send("start 1")
         looker.read_reply()

@@ -1,5 +1,6 @@
 """Starts the built server, and connects players to it. The scripts in this folder share it."""
 import contextlib
+import fcntl
 import os
 import socket
 import subprocess
@@ -9,14 +10,17 @@ RESUME_ADVICE = "If you lose your connection, type: "
 
 
 @contextlib.contextmanager
-def running_server():
+def running_server(is_alone=False):
+    """The scripts run side by side, so one that times the server waits until no other is running one."""
     command = [os.environ["PROGRAM"], "--listen", f"127.0.0.1:{PORT}"]
-    server = subprocess.Popen(command, stdout=subprocess.PIPE, text=True)
-    try:
-        assert server.stdout.readline().startswith("listening on")
-        yield server
-    finally:
-        server.kill()
+    with open(__file__) as lock:
+        fcntl.flock(lock, fcntl.LOCK_EX if is_alone else fcntl.LOCK_SH)
+        server = subprocess.Popen(command, stdout=subprocess.PIPE, text=True)
+        try:
+            assert server.stdout.readline().startswith("listening on")
+            yield server
+        finally:
+            server.kill()
 
 
 class Player:

@@ -1,5 +1,6 @@
 #!/usr/bin/env python3
-"""Plays turns while two others in the room talk without pause, for a racer who reads fast, slowly or not at all."""
+"""Plays turns while two others in the room talk without pause, for a racer who reads fast, slowly or not at all.
+Then it times how long a slow reader waits to hear of her turn in a flood."""
 import concurrent.futures
 import threading
 import time

@@ -63,7 +63,7 @@ If a flood of talk comes faster than you can take it, you miss some of it. You s
 
 Between races, anyone in a room can type `add hal` or `add ivy hard` to seat a computer, and `remove hal` to take it out. A computer takes a name and one of the four places, and has its turn in the order of joining. It stays from race to race, until the room's last person leaves.
 
-It plays by the same rules as you, as soon as its turn comes, and you hear its moves as you would anyone's. It never uses chance, so the same sea, seats and moves give the same race. If the last person racing forfeits, the race is called off, with no result, and the computers keep their places. Somebody who's away is still racing.
+It plays by the same rules as you, as soon as its turn comes, and you hear its moves as you would anyone's. It never uses chance, so the same sea, seats and moves give the same race. If the last person racing forfeits, the race is called off, with no result. Any watchers hear `The race is called off. Type start for another.`, and the computers keep their places. Somebody who's away is still racing.
 
 A whale's *best place* is the easternmost that it may swim to, and the northernmost in a tie. It's *stuck* if it has no place in a column east of its own.
 
@@ -123,8 +123,8 @@ You're dropped if you read nothing for a minute while output waits, or if over 2
 - A pod can shove, swim or end only on its turn. Until that turn ends it can't shove twice, shove after a swim, or swim a whale twice. Nothing that it does moves a rival's whale.
 - Turns go round in the order of joining, and pass over a pod that has left. The day changes, and the race ends, exactly when the rules above say.
 - A pod's score is the sum of its three whales' points. The winners are the pods with the best score of those still racing, if any of them has scored.
-- A room has at most four members, with different names. Each pod in its race belongs to just one of them, and a member's move is accepted exactly when their own pod may make it. A player's leaving takes their pod out, or clears the race, exactly when it was over or would be left to computers.
-- A room carries out the move that it accepts, and ends the turn once the pod's last whale has swum. Running out of time ends just that turn, and a forfeit moves nobody else's whales.
+- A room has at most four members, with different names. Each pod in its race belongs to just one of them, and a member's move is accepted exactly when their own pod may make it. A player's leaving clears the race exactly when it was over or would be left to computers, and otherwise takes their pod out.
+- A room carries out the move that it accepts, and ends the turn once the pod's last whale has swum. Unless it's a forfeit for missed turns, running out of time ends just that turn. A forfeit moves nobody else's whales.
 - In the rules of a race, no shove, swim, end of a turn or forfeit can panic.
 
 **Dropping and resuming**

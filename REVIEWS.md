@@ -1,5 +1,7 @@
 # Reviews
 
+Both bugs below have since been fixed, and so have the slow reader's lost turn, the stall of every room and the silent player. The other points stand.
+
 ## 2027-01-09, at 3102582 (after `say`)
 
 ### Bug: others' talk can get a listener dropped, and cost them news

@@ -71,6 +71,11 @@ test "a mistyped, blank or overlong line doesn't end the connection, but quit do
       == "No: that isn't a command. Type help.\nNo: that line is too long.\n"
     expect send("ann", "help\n")
       .contains(each("join ROOM NAME", "resume ROOM KEY", "add NAME", "remove NAME", "say TEXT"))
+    help = send("ann", "help\n")
+    expect ["three of your turns", "called off", "10 lines", "256 KB"].all(
+      rule => help.contains(rule)
+    )
+    expect help.lines().all(line => line.size <= 80)
 
     reply = write_bytes("ann", "quit\nhelp\n", 1s)
     expect reply.bytes() == "Goodbye.\n"

@@ -7,7 +7,7 @@ expect TurnSeconds.of(each(0, 901)) is none
 
 test "a shutdown says goodbye, and doesn't wait for an idle player" with scenarios {
   with_server(() => {
-    if each(false, true) { start_race(["ann"]) } else { gather("arctic", ["ann"]) }
+    if each(false, true) { _ = start_race(["ann"]) } else { gather("arctic", ["ann"]) }
     since = checkpoint()
     send_sigterm()
     expect since.exit_codes() == [0]

@@ -3,7 +3,7 @@
 import tasks
 import server/scenarios { close, wait }
 import ./helpers {
-  called_off, gather, idle_for, key_in, own_prompt, receive, send, start_with_computers, wait_until,
+  called_off, gather, idle_for, own_prompt, receive, send, start_race, type_start, wait_until,
   with_server, wrong_key,
 }
 
@@ -60,7 +60,7 @@ test "adding a computer uses one of the room's twenty joins a minute" with scena
 
 test "removing a computer clears a finished race only if it played in it" with scenarios {
   with_server(() => {
-    _ = start_with_computers("add hal\n")
+    _ = start_race(["ann"], "add hal\n")
     _ = idle_through_race()
     expect send("ann", "add ivy\nremove ivy\nlook\n")
       .ends_with("hal wins. Type start for another.\n")
@@ -83,7 +83,7 @@ test "when one member removes a computer as another starts, it either races or i
 test "a computer plays as its turn comes, in a person's words, and the same way in the next race"
     with scenarios {
   with_server(() => {
-    _ = start_with_computers("add hal\n")
+    _ = start_race(["ann"], "add hal\n")
     news = idle_through_race()
     days = news.split_text("ann ends the turn.\n").list()[1..]
     expect days[0].starts_with(
@@ -111,17 +111,17 @@ test "a computer that moves first does so after the map, and the next player get
     expect send("ann", "join arctic ann\n")
       .contains("ann joins. In the room: bob, hal (easy), ann.\n")
     _ = send("bob", "leave\n")
-    start = Clock.monotonic()
-    news = send("ann", "start 1\n")
-    expect news.contains("{key_in(news)}\n\nDay 1 ") and news.count("resume arctic") == 1
+    start = type_start(["ann"])
+    news = start.news["ann"]
+    expect news.contains("{start.key_of("ann")}\n\nDay 1 ") and news.count("resume arctic") == 1
     expect news.contains(
       "Waiting for hal.\n@1 swims from b2 to a5.\n@2 swims from e1 to b2.\n@3 swims from h2 to h5.\n\nDay 1 "
     )
     expect news.ends_with(own_prompt)
 
-    wait_until(start, 58s)
+    wait_until(start.at, 58s)
     expect receive("ann") == ""
-    wait_until(start, 61s)
+    wait_until(start.at, 61s)
     expect receive("ann").starts_with("ann is out of time.\nNight falls.\n@1 swims from a5 ")
   })
 }
@@ -129,7 +129,7 @@ test "a computer that moves first does so after the map, and the next player get
 test "a hard computer wins in its own time, and with the same moves in the next race"
     with scenarios {
   with_server(() => {
-    _ = start_with_computers("add ivy hard\n")
+    _ = start_race(["ann"], "add ivy hard\n")
     news = idle_through_race()
     expect news.ends_with("The race is over. ivy wins. Type start for another.\n")
     expect not news.contains("No:") and not news.contains("out of time")
@@ -140,7 +140,7 @@ test "a hard computer wins in its own time, and with the same moves in the next 
 
 test "a computer races on while its rival is away, and goes when she forfeits" with scenarios {
   with_server(() => {
-    key = key_in(start_with_computers("add hal\n"))
+    key = start_race(["ann"], "add hal\n").key_of("ann")
     wait(20s)
     close("ann")
     wait(50s)
@@ -158,7 +158,7 @@ test "a computer races on while its rival is away, and goes when she forfeits" w
 test "a race is called off when its last person leaves, and its computers stay for a watcher"
     with scenarios {
   with_server(() => {
-    _ = start_with_computers(each("add hal hard\n", "add hal\nADD Ivy EASY\n"))
+    _ = start_race(["ann"], each("add hal hard\n", "add hal\nADD Ivy EASY\n"))
     gather("arctic", ["wes"])
     expect not send("ann", each("leave\n", "quit\n")).contains(called_off)
     expect receive("wes") == "ann leaves.\n{called_off}"
@@ -176,22 +176,20 @@ test "a race is called off when its last person leaves, and its computers stay f
 test "somebody who's away is still racing, and the race is called off only as she forfeits"
     with scenarios {
   with_server(() => {
-    gather("arctic", ["ann", "bob"])
-    start = Clock.monotonic()
-    _ = send("ann", "add hal hard\nstart 1\n")
+    start = start_race(["ann", "bob"], "add hal hard\n")
     gather("arctic", ["wes"])
     bob_leaves_first = each(false, true)
     if bob_leaves_first { _ = send("bob", "leave\n") }
-    wait_until(start, 20s)
+    wait_until(start.at, 20s)
     close("ann")
     if not bob_leaves_first { _ = send("bob", "leave\n") }
     expect receive("wes").lines().sorted() == ["ann has lost the connection.", "bob leaves."]
 
-    wait_until(start, 77s)
+    wait_until(start.at, 77s)
     news = receive("wes")
     expect news.starts_with("ann is out of time.\nhal shoves ")
     expect news.contains("\nDay 2 ") and news.ends_with("Waiting for ann.\n")
-    wait_until(start, 81s)
+    wait_until(start.at, 81s)
     expect receive("wes") == "ann leaves.\n{called_off}"
   })
 }
@@ -199,8 +197,7 @@ test "somebody who's away is still racing, and the race is called off only as sh
 test "a race with a computer goes on for its last person, and is called off even on its last day"
     with scenarios {
   with_server(() => {
-    gather("arctic", ["ann", "bob"])
-    _ = send("ann", "add hal\nstart 1\n")
+    _ = start_race(["ann", "bob"], "add hal\n")
     gather("arctic", ["wes"])
     _ = send("ann", "leave\n")
     expect receive("wes").ends_with("Waiting for bob.\n")

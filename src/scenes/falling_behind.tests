@@ -27,7 +27,7 @@ fn flood(listeners: [Str]) {
 
 test "a watcher who stops reading doesn't hold up the race, and is dropped" with scenarios {
   with_server(() => {
-    start_race(["ann", "cy"])
+    _ = start_race(["ann", "cy"])
     gather("arctic", ["bob"])
 
     // The race's maps are more than bob's connection can hold unread.
@@ -56,7 +56,7 @@ test "a watcher who pauses through a whole race and the first day of the next lo
     // Long names make for more news.
     racers: List<Str> = ["ann", "bobbobbobbobbobb", "didididididididi"]
     (days_before, maps) = each((0, 60), (1, 57))
-    start_race(racers)
+    _ = start_race(racers)
     idle_for(days_before, racers)
     gather("arctic", ["cy"])
     idle_for(20 - days_before, racers)
@@ -91,7 +91,7 @@ test "a flood of talk doesn't put out a racer who isn't reading, or cost her any
     lines = receive("ann").lines().map(line => Text(line))
     expect lines.all(line => not line.contains(" says: ") or line.ends_with("x".repeat(252)))
     expect lines.has("bob starts a race on sea 1.") and lines.has("bob shoves M west.")
-    expect lines.last() == "Your turn: shove, swim or end."
+    expect lines.last() == own_prompt.trim()
 
     expect_heard(["bob", "ann"], "say sorry\n", "bob says: sorry\n")
     expect send("ann", "end\n").ends_with("Waiting for bob.\n")
@@ -100,7 +100,7 @@ test "a flood of talk doesn't put out a racer who isn't reading, or cost her any
 
 test "somebody who keeps up hears all of a flood, though another doesn't" with scenarios {
   with_turns_of(300, () => {
-    start_race(["ann", "bob", "cy"])
+    _ = start_race(["ann", "bob", "cy"])
     flood(["ann", "bob"])
   })
 }
@@ -108,7 +108,7 @@ test "somebody who keeps up hears all of a flood, though another doesn't" with s
 test "a racer's moves are heard in the middle of a flood, whether or not she's keeping up"
     with scenarios {
   with_turns_of(300, () => {
-    start_race(["ann", "bob"])
+    _ = start_race(["ann", "bob"])
     if each(false, true) { flood(["bob"]) }
     wait(1m)
     var heard = ""

@@ -25,30 +25,40 @@ pub fn receive(connection: Str) -> Text { send(connection, "") }
 // Waits until this long after `start`.
 pub fn wait_until(start: MonotonicTime, time: Duration) { wait(time - (Clock.monotonic() - start)) }
 
-// Each player joins under the name of their connection, and reads all that they've been sent.
-pub fn gather(room: Str, names: [Str]) {
-  for name in names { _ = send(name, "join {room} {name}\n") }
+// Each of these people reads all that they've been sent.
+pub fn catch_up(names: [Str]) {
   for name in names { _ = receive(name) }
 }
 
-pub fn start_race(names: [Str]) { _ = start_race_for_keys(names) }
-
-// Returns each player's key.
-pub fn start_race_for_keys(names: [Str]) -> List<Text> {
-  gather("arctic", names)
-  names.map(name => key_in(send(name, if name == names[0] { "start 1\n" } else { "" })))
+// Each person joins under the name of their connection.
+pub fn gather(room: Str, names: [Str]) {
+  for name in names { _ = send(name, "join {room} {name}\n") }
+  catch_up(names)
 }
 
-pub fn key_in(news: Str) -> Text {
-  (_, rest) = news.cut_text("If you lose your connection, type: resume arctic ")
+// When a race started, and what each person heard of that.
+pub data Start { at: MonotonicTime, news: Map<Text, Text> }
+
+pub fn Start.key_of(self, name: Str) -> Text {
+  (_, rest) = @news[name].cut_text("If you lose your connection, type: resume arctic ")
   (rest else panic("no key was given")).lines()[0]
 }
 
-// Ann joins arctic, types these lines and starts a race on sea 1. Returns what she hears of the
-// start.
-pub fn start_with_computers(lines: Str) -> Text {
-  expect not send("ann", "join arctic ann\n{lines}").contains("No:")
-  send("ann", "start 1\n")
+// The first of these people, who are in arctic already, starts a race on sea 1.
+pub fn type_start(names: [Str]) -> Start {
+  var start = Start { at: Clock.monotonic(), news: Map() }
+  for name in names {
+    start.news[name] = send(name, if name == names[0] { "start 1\n" } else { "" })
+  }
+
+  start
+}
+
+// These people join arctic, and the first types any lines that add computers, and starts a race.
+pub fn start_race(names: [Str], adds: Str = "") -> Start {
+  gather("arctic", names)
+  if adds != "" { expect not send(names[0], adds).contains("No:") }
+  type_start(names)
 }
 
 // These racers each type `end` as their turn comes, and read all that they're sent.

@@ -1,7 +1,9 @@
 // Starting a race, and playing its turns.
 import tasks
 import server/scenarios
-import ./helpers { gather, key_in, receive, send, start_race, with_server }
+import ./helpers {
+  catch_up, gather, own_prompt, receive, send, start_race, type_start, with_server,
+}
 
 test "a race starts for the whole room, and each player sees where their own pod can breathe"
     with scenarios {
@@ -9,14 +11,15 @@ test "a race starts for the whole room, and each player sees where their own pod
     gather("arctic", ["ann", "bob"])
     expect send("ann", "look\n") == "No: no race is on. Type start.\n"
 
-    bobs_view = send("bob", "start 1\n")
+    start = type_start(["bob", "ann"])
+    bobs_view = start.news["bob"]
     expect bobs_view.starts_with(
-      "bob starts a race on sea 1.\nIf you lose your connection, type: resume arctic {key_in(bobs_view)}\n\nDay 1 of 20."
+      "bob starts a race on sea 1.\nIf you lose your connection, type: resume arctic {start.key_of("bob")}\n\nDay 1 of 20."
     )
     expect bobs_view.contains("&3 can reach i6 h5 i5 j5 ")
       and not bobs_view.contains("@3 can reach")
     expect bobs_view.ends_with("Waiting for ann.\n")
-    expect receive("ann").ends_with("Your turn: shove, swim or end.\n")
+    expect start.news["ann"].ends_with(own_prompt)
 
     expect send("ann", "look bob\n").contains("&3 can reach i6 h5 i5 j5 ")
     expect send("ann", "look cy\n") == "No: nobody of that name is racing here.\n"
@@ -38,7 +41,7 @@ test "a race with no sea's number is on a random one" with scenarios {
 
 test "a turn is played, and everyone hears of it" with scenarios {
   with_server(() => {
-    start_race(["ann", "bob"])
+    _ = start_race(["ann", "bob"])
     expect send("ann", "shove d north\n") == "No: land blocks that shove, and nothing moves.\n"
     expect send("ann", "shove z north\n") == "No: there's no such floe.\n"
     after_shove = send("ann", "shove M west\n")
@@ -55,7 +58,7 @@ test "a turn is played, and everyone hears of it" with scenarios {
     expect news.starts_with(
       "ann shoves M west.\n@1 swims from b2 to c3.\n@2 swims from e1 to e4.\n"
     )
-    expect news.ends_with("Your turn: shove, swim or end.\n")
+    expect news.ends_with(own_prompt)
     expect send("bob", "end\n").starts_with(
       "bob ends the turn.\n&1 has to come up for air.\n&1 swims from c2 to c1.\nNight falls.\n\nDay 2"
     )
@@ -64,7 +67,7 @@ test "a turn is played, and everyone hears of it" with scenarios {
 
 test "a player sees which shoves are allowed, and can try one in private" with scenarios {
   with_server(() => {
-    start_race(["ann", "bob"])
+    _ = start_race(["ann", "bob"])
     before = send("ann", "look\n")
     expect before.contains("Shoves: A:nesw B:ne C:ne D:ew ") and before.contains(" M:nsw ")
 
@@ -79,10 +82,10 @@ test "a player sees which shoves are allowed, and can try one in private" with s
 
 test "nobody moves out of turn, from the sidelines, or with a rival's whale" with scenarios {
   with_server(() => {
-    start_race(["ann", "bob"])
+    _ = start_race(["ann", "bob"])
     gather("arctic", ["cy"])
     gather("baffin", ["di"])
-    for name in ["ann", "bob"] { _ = receive(name) }
+    catch_up(["ann", "bob"])
     before = send("ann", "look\n")
 
     for line in ["shove m w\n", "try m w\n", "swim 1 a1\n", "end\n"] {

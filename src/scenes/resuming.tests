@@ -3,8 +3,8 @@
 import tasks
 import server/scenarios { close, wait, write_bytes }
 import ./helpers {
-  gather, idle_for, key_in, receive, send, start_race, start_race_for_keys, wait_until, with_server,
-  with_turns_of, wrong_key,
+  catch_up, gather, idle_for, own_prompt, receive, send, start_race, type_start, wait_until,
+  with_server, with_turns_of, wrong_key,
 }
 
 fn bring_anns_whales_home() {
@@ -25,12 +25,12 @@ fn bring_anns_whales_home() {
     expect not send("ann", moves.replace(", ", "\n") + "\n").contains("No:")
   }
 
-  expect receive("bob").ends_with("Your turn: shove, swim or end.\n")
+  expect receive("bob").ends_with(own_prompt)
 }
 
 test "a player who's away keeps her name and her place" with scenarios {
   with_server(() => {
-    start_race(["ann"])
+    _ = start_race(["ann"])
     close("ann")
     expect send("other", "join arctic ann\n").ends_with("has that name.\n")
     gather("arctic", ["bob", "cy", "di"])
@@ -44,31 +44,31 @@ test "a player who's away keeps her name and her place" with scenarios {
 test "a player who's away loses her turn as usual, and forfeits after the length of a turn"
     with scenarios {
   with_server(() => {
-    gather("arctic", ["ann", "bob"])
-    start = Clock.monotonic()
-    key = key_in(send("ann", "start 1\n"))
-    wait_until(start, 20s)
+    start = start_race(["ann", "bob"])
+    key = start.key_of("ann")
+    expect start.news["bob"].ends_with("Waiting for ann.\n")
+    wait_until(start.at, 20s)
     close("ann")
-    expect receive("bob").ends_with("Waiting for ann.\nann has lost the connection.\n")
+    expect receive("bob") == "ann has lost the connection.\n"
 
-    wait_until(start, 58s)
+    wait_until(start.at, 58s)
     expect receive("bob") == ""
-    wait_until(start, 61s)
+    wait_until(start.at, 61s)
     news = receive("bob")
-    expect news.starts_with("ann is out of time.\n") and news.ends_with("shove, swim or end.\n")
+    expect news.starts_with("ann is out of time.\n") and news.ends_with(own_prompt)
 
-    wait_until(start, 78s)
+    wait_until(start.at, 78s)
     expect receive("bob") == ""
-    wait_until(start, 81s)
+    wait_until(start.at, 81s)
     expect receive("bob") == "ann leaves.\n"
     expect send("ann", "resume arctic {key}\n").ends_with(wrong_key)
-    expect send("bob", "end\n").ends_with("Your turn: shove, swim or end.\n")
+    expect send("bob", "end\n").ends_with(own_prompt)
   })
 }
 
 test "a player who has every whale home wins, though her connection drops" with scenarios {
   with_server(() => {
-    start_race(["ann", "bob"])
+    _ = start_race(["ann", "bob"])
     bring_anns_whales_home()
     close("ann")
     expect receive("bob") == "ann has lost the connection.\n"
@@ -82,7 +82,7 @@ test "a player who has every whale home wins, though her connection drops" with 
 test "however a race ends, a player who's away counts in its result, and then leaves"
     with scenarios {
   with_server(() => {
-    start_race(["ann", "bob"])
+    _ = start_race(["ann", "bob"])
     bring_anns_whales_home()
     gather("arctic", ["cy"])
     close("ann")
@@ -98,14 +98,13 @@ test "however a race ends, a player who's away counts in its result, and then le
 
 test "a half-played turn goes on where it was, with the time that's left" with scenarios {
   with_server(() => {
-    gather("arctic", ["ann", "bob"])
-    start = Clock.monotonic()
-    key = key_in(send("ann", "start 1\n"))
+    start = start_race(["ann", "bob"])
+    key = start.key_of("ann")
     _ = send("ann", "shove G s\nswim 1 a5\n")
     view = send("ann", "look\n")
     close("ann")
-    wait_until(start, 30s)
-    for name in ["ann", "bob"] { _ = receive(name) }
+    wait_until(start.at, 30s)
+    catch_up(["ann", "bob"])
 
     expect send("ann", "join arctic ann\n") == "No: somebody in that room has that name.\n"
     expect send("ann", "resume arctic {key.upper_ascii()}\n") == "ann is back.\n{view}"
@@ -115,9 +114,9 @@ test "a half-played turn goes on where it was, with the time that's left" with s
     expect send("ann", "swim 1 a4\n") == "No: that whale has swum this turn.\n"
     expect send("ann", "swim 2 e5\n").starts_with("@2 swims from e1 to e5.\n")
 
-    wait_until(start, 58s)
+    wait_until(start.at, 58s)
     expect receive("ann") == ""
-    wait_until(start, 61s)
+    wait_until(start.at, 61s)
     expect receive("ann").starts_with("ann is out of time.\n")
   })
 }
@@ -125,9 +124,8 @@ test "a half-played turn goes on where it was, with the time that's left" with s
 test "resuming closes a connection that's still open, which costs the player nothing"
     with scenarios {
   with_server(() => {
-    gather("arctic", ["ann", "bob"])
-    key = key_in(send("ann", "start 1\n"))
-    var bobs_news = receive("bob")
+    start = start_race(["ann", "bob"])
+    key = start.key_of("ann")
     _ = send("ann", each("", "swi", "x".repeat(300)))
 
     expect send("second", "resume arctic {key}\n").contains("\nann is back.\n\nDay 1 of 20.")
@@ -138,14 +136,14 @@ test "resuming closes a connection that's still open, which costs the player not
     expect send("second", "shove G s\n").starts_with("ann shoves G south")
     wait(2m + 5s)
     expect send("second", "end\n").contains("ann ends the turn.\n")
-    bobs_news.add(receive("bob"))
+    bobs_news = start.news["bob"] + receive("bob")
     expect not bobs_news.contains(key) and not bobs_news.contains("ann has lost")
   })
 }
 
 test "a lone racer finds the same map, and her key works until she gives up" with scenarios {
   with_server(() => {
-    key = start_race_for_keys(["ann"])[0]
+    key = start_race(["ann"]).key_of("ann")
     view = send("ann", "look\n")
     close("ann")
     wait(30s)
@@ -158,7 +156,7 @@ test "a lone racer finds the same map, and her key works until she gives up" wit
 
 test "a key fits only its own room, and a room that's out of joins still takes it" with scenarios {
   with_server(() => {
-    key = start_race_for_keys(["ann", "bob"])[0]
+    key = start_race(["ann", "bob"]).key_of("ann")
     _ = send("di", "join baffin ann\nstart 1\n")
     expect send("cy", "join arctic cy\nleave\n".repeat(20)).contains("too many joins")
     close("ann")
@@ -181,12 +179,15 @@ test "a key fits only its own room, and a room that's out of joins still takes i
 
 test "a key is new for each player and race, and stops working when its race ends" with scenarios {
   with_server(() => {
-    keys = start_race_for_keys(["ann", "bob"])
-    idle_for(20, ["ann", "bob"])
-    for name in ["ann", "bob"] { _ = receive(name) }
+    names: List<Str> = ["ann", "bob"]
+    first = start_race(names)
+    keys = names.map(name => first.key_of(name))
+    idle_for(20, names)
+    catch_up(names)
     expect send("other", "resume arctic {keys[0]}\n").ends_with(wrong_key)
 
-    next_keys = [key_in(send("ann", "start 1\n")), key_in(receive("bob"))]
+    next = type_start(names)
+    next_keys = names.map(name => next.key_of(name))
     expect Set.of(keys + next_keys).size == 4
     expect send("other", "resume arctic {keys[0]}\n") == wrong_key
     expect send("other", "resume arctic {next_keys[1]}\n").starts_with("bob is back.\n")
@@ -195,10 +196,10 @@ test "a key is new for each player and race, and stops working when its race end
 
 test "when three connections give a key at once, just one is left playing" with scenarios {
   with_server(() => {
-    key = start_race_for_keys(["ann", "bob"])[0]
+    key = start_race(["ann", "bob"]).key_of("ann")
     if each(false, true) { close("ann") }
     _ = simulate(only: [], () => tasks.map_index(3, i => send("new{i}", "resume arctic {key}\n")))
-    for name in ["ann", "new0", "new1", "new2"] { _ = receive(name) }
+    catch_up(["ann", "new0", "new1", "new2"])
     expect receive("bob").ends_with("ann is back.\n".repeat(3))
     expect ["ann", "new0", "new1", "new2"].count(name => send(name, "look\n").contains("Your turn"))
       == 1
@@ -208,21 +209,22 @@ test "when three connections give a key at once, just one is left playing" with 
 test "a player may resume twenty times a minute, not counting refusals, rivals' or joins"
     with scenarios {
   with_turns_of(300, () => {
-    keys = start_race_for_keys(["ann", "bob"])
+    start = start_race(["ann", "bob"])
+    key = start.key_of("ann")
     expect send("cy", "resume arctic abcde12345\n".repeat(30)).count(wrong_key) == 30
-    start = Clock.monotonic()
+    first_resume = Clock.monotonic()
     for i in 0..20 {
-      expect send("ann{i}", "resume arctic {keys[0]}\n").contains("ann is back.")
+      expect send("ann{i}", "resume arctic {key}\n").contains("ann is back.")
     }
 
-    wait_until(start, 58s)
-    expect send("cy", "resume arctic {keys[0]}\n".repeat(30))
+    wait_until(first_resume, 58s)
+    expect send("cy", "resume arctic {key}\n".repeat(30))
       == "No: you've resumed too often. Try again in a minute.\n".repeat(30)
-    expect send("ann19", "look\n").ends_with("Your turn: shove, swim or end.\n")
-    expect send("bob2", "resume arctic {keys[1]}\n").contains("bob is back.")
+    expect send("ann19", "look\n").ends_with(own_prompt)
+    expect send("bob2", "resume arctic {start.key_of("bob")}\n").contains("bob is back.")
     expect send("di", "join arctic di\n").contains("di joins.")
 
-    wait_until(start, 61s)
-    expect send("cy", "resume arctic {keys[0]}\n").starts_with("ann is back.\n")
+    wait_until(first_resume, 61s)
+    expect send("cy", "resume arctic {key}\n").starts_with("ann is back.\n")
   })
 }

@@ -1,7 +1,7 @@
 // Joining and leaving rooms.
 import tasks
 import server/scenarios { close, wait }
-import ./helpers { gather, receive, send, start_race, with_server }
+import ./helpers { gather, idle_for, own_prompt, receive, send, start_race, with_server }
 
 test "a room hears who joins and leaves, and other rooms don't" with scenarios {
   with_server(() => {
@@ -57,7 +57,7 @@ test "a room takes twenty joins a minute, not counting those it refuses or other
 
 test "a stranger who keeps joining and leaving can't put a player out of a race" with scenarios {
   with_server(() => {
-    start_race(["ann", "bob"])
+    _ = start_race(["ann", "bob"])
     for _ in 0..4 { _ = send("cy", "join arctic cy\nleave\n".repeat(1000)) }
     expect not receive("ann").ends_with("You fell too far behind. Goodbye.\n")
     expect send("ann", "end\n").ends_with("Waiting for bob.\n")
@@ -66,28 +66,25 @@ test "a stranger who keeps joining and leaving can't put a player out of a race"
 
 test "a latecomer watches, and a player who quits passes the turn on" with scenarios {
   with_server(() => {
-    start_race(["ann", "bob"])
+    _ = start_race(["ann", "bob"])
     expect send("cy", "join arctic cy\n").ends_with("play in the next.\n")
     expect send("cy", "look\n").contains("@3 can reach")
 
     _ = send("ann", "quit\n")
     bobs_view = receive("bob")
-    expect bobs_view.ends_with("Your turn: shove, swim or end.\n") and not bobs_view.contains("@2")
+    expect bobs_view.ends_with(own_prompt) and not bobs_view.contains("@2")
     expect receive("cy").ends_with("Waiting for bob.\n")
 
     _ = send("bob", "leave\n")
     expect receive("cy").contains("The race is over.")
-    expect send("cy", "start\n").ends_with("Your turn: shove, swim or end.\n")
+    expect send("cy", "start\n").ends_with(own_prompt)
   })
 }
 
 test "a finished race outlasts a watcher, but not one of its players" with scenarios {
   with_server(() => {
-    start_race(["ann", "bob"])
-    for _ in 0..20 {
-      for name in ["ann", "bob"] { _ = send(name, "end\n") }
-    }
-
+    _ = start_race(["ann", "bob"])
+    idle_for(20, ["ann", "bob"])
     gather("arctic", ["cy", "di"])
     close("di")
     _ = receive("cy")

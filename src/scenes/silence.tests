@@ -2,8 +2,8 @@
 // Each of these connections reads all the while. Returns what each was sent.
 import server/scenarios { wait }
 import ./helpers {
-  called_off, gather, idle_for, put_out, receive, send, start_race, start_with_computers,
-  with_server, with_turns_of,
+  called_off, gather, idle_for, put_out, receive, send, start_race, wait_until, with_server,
+  with_turns_of,
 }
 
 fn listen_for(minutes: Int, names: [Str]) -> Map<Text, Text> {
@@ -11,7 +11,7 @@ fn listen_for(minutes: Int, names: [Str]) -> Map<Text, Text> {
   for _ in 0..minutes {
     began = Clock.monotonic()
     for name in names { heard.get_or_insert(name, "").add(receive(name)) }
-    wait(1m - (Clock.monotonic() - began))
+    wait_until(began, 1m)
   }
 
   heard
@@ -37,7 +37,7 @@ test "players who wait out four long turns aren't dropped, but somebody in no ro
     with scenarios {
   with_turns_of(900, () => {
     players: List<Str> = ["ann", "bob", "cy", "di"]
-    start_race(players)
+    _ = start_race(players)
     _ = receive("idler")
     expect listen_for(59, players + ["idler"])["idler"] == ""
     wait(50s)
@@ -90,7 +90,7 @@ test "the hour of silence stops for all in a room while its race is on, and then
     silent: List<Str> = if is_abandoned { ["watcher"] } else { ["watcher", "ann"] }
     _ = listen_for(30, racers)
     _ = send("bob", "\n")
-    wait(59m + 50s - (Clock.monotonic() - ended))
+    wait_until(ended, 59m + 50s)
     for name in silent { expect receive(name) == "" }
     wait(10s)
     for name in silent {
@@ -107,7 +107,7 @@ test "the hour of silence stops for all in a room while its race is on, and then
 
 test "a watcher's hour of silence starts afresh when the race is called off" with scenarios {
   with_turns_of(900, () => {
-    _ = start_with_computers("add hal\n")
+    _ = start_race(["ann"], "add hal\n")
     gather("arctic", ["wes"])
     wait(14m)
     _ = send("ann", "leave\n")
@@ -123,7 +123,7 @@ test "a player who's put out keeps his connection for an hour, however long he h
     with scenarios {
   with_turns_of(900, () => {
     players: List<Str> = ["ann", "bob"]
-    start_race(players)
+    _ = start_race(players)
     _ = send("ann", each("", "loo"))
     expect not listen_for(74, players)["ann"].contains("ann leaves.")
     wait(70s)

@@ -2,7 +2,7 @@
 import tasks
 import server/scenarios { close, wait, write_bytes }
 import ./helpers {
-  expect_heard, gather, idle_for, key_in, receive, send, start_race_for_keys, wait_until,
+  catch_up, expect_heard, gather, idle_for, receive, send, start_race, type_start, wait_until,
   with_server,
 }
 
@@ -29,7 +29,7 @@ test "a player may talk out of turn, and so may a watcher" with scenarios {
   with_two_rooms(() => {
     _ = send("ann", "start 1\n")
     gather("arctic", ["cy"])
-    for name in ["ann", "bob"] { _ = receive(name) }
+    catch_up(["ann", "bob"])
     expect_heard(["bob", "ann", "cy"], "say your go\n", "bob says: your go\n")
     expect_heard(["cy", "ann", "bob"], "say Bonne chance, Zoë\n", "cy says: Bonne chance, Zoë\n")
   })
@@ -37,10 +37,7 @@ test "a player may talk out of turn, and so may a watcher" with scenarios {
 
 test "what's said is no command, and uses up no shove or swim" with scenarios {
   with_two_rooms(() => {
-    for name in ["ann", "bob"] {
-      _ = send(name, if name == "ann" { "start 1\n" } else { "" })
-    }
-
+    _ = type_start(["ann", "bob"])
     expect_heard(["ann", "bob"], "say end\n", "ann says: end\n")
     expect send("ann", "shove M w\n").starts_with("ann shoves M west.\n")
     expect send("ann", "say sorry\n") == "ann says: sorry\n"
@@ -50,9 +47,7 @@ test "what's said is no command, and uses up no shove or swim" with scenarios {
 
 test "talking gives no more time for a turn" with scenarios {
   with_two_rooms(() => {
-    start = Clock.monotonic()
-    _ = send("ann", "start 1\n")
-    _ = receive("bob")
+    start = type_start(["ann", "bob"]).at
     wait_until(start, 50s)
     expect_heard(["ann", "bob"], "say still thinking\n", "ann says: still thinking\n")
     wait_until(start, 57s)
@@ -104,8 +99,8 @@ test "somebody who's in no room can neither talk nor hear" with scenarios {
 
 test "a player who's away never hears what was said, and a computer doesn't answer" with scenarios {
   with_two_rooms(() => {
-    _ = send("ann", "add hal\nstart 1\n")
-    key = key_in(receive("bob"))
+    _ = send("ann", "add hal\n")
+    key = type_start(["ann", "bob"]).key_of("bob")
     view = send("bob", "look\n")
     close("bob")
     expect receive("ann") == "bob has lost the connection.\n"
@@ -136,7 +131,7 @@ test "when people talk at once, they all hear the same whole lines in the same o
 
 test "a racer can't say her key while it works" with scenarios {
   with_server(() => {
-    key = start_race_for_keys(["ann", "bob"])[0]
+    key = start_race(["ann", "bob"]).key_of("ann")
     for text in ["resume arctic {key}", "x{key.upper_ascii()}x"] {
       expect send("ann", "say {text}\n") == "No: that has your key in it. Keep it to yourself.\n"
     }
@@ -144,15 +139,15 @@ test "a racer can't say her key while it works" with scenarios {
     expect receive("bob") == ""
     expect_heard(["ann", "bob"], "say resume arctic KEY\n", "ann says: resume arctic KEY\n")
     idle_for(20, ["ann", "bob"])
-    for name in ["ann", "bob"] { _ = receive(name) }
+    catch_up(["ann", "bob"])
     expect_heard(["ann", "bob"], "say {key}\n", "ann says: {key}\n")
   })
 }
 
 test "a person may say ten lines in thirty seconds, and a resume gives her no more" with scenarios {
   with_server(() => {
-    key = start_race_for_keys(["ann", "bob"])[0]
-    start = Clock.monotonic()
+    key = start_race(["ann", "bob"]).key_of("ann")
+    first_line = Clock.monotonic()
     lines = List.filled_by(10, i => "say {i + 1}\n").join("")
     heard = lines.replace("say", "ann says:")
     expect send("ann", "say\n{lines}") == "No: give some words, as in say good luck.\n{heard}"
@@ -166,10 +161,10 @@ test "a person may say ten lines in thirty seconds, and a resume gives her no mo
 
     close("ann")
     expect send("ann", "resume arctic {key}\n").contains("ann is back.")
-    wait_until(start, 25s)
+    wait_until(first_line, 25s)
     expect send("ann", "say 12\n") == said_too_much
     _ = receive("bob")
-    wait_until(start, 35s)
+    wait_until(first_line, 35s)
     expect_heard(["ann", "bob"], "say 13\n", "ann says: 13\n")
   })
 }

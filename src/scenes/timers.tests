@@ -4,12 +4,12 @@ import tasks
 import server/scenarios { close, wait }
 import /src/main
 import ./helpers {
-  called_off, gather, idle_for, own_prompt, put_out, receive, send, start_race, start_race_for_keys,
-  start_with_computers, with_server, wrong_key,
+  called_off, catch_up, gather, idle_for, own_prompt, put_out, receive, send, start_race,
+  with_server, wrong_key,
 }
 
 fn wait_out_turn(names: [Str]) -> List<Text> {
-  for name in names { _ = receive(name) }
+  catch_up(names)
   var news = ""
   for _ in 0..62 {
     if news == "" { news = receive(names[0]) }
@@ -31,14 +31,14 @@ fn is_bob_out_of_time(heard: [Text]) -> Bool {
 
 test "a turn ends when its time is up, and the next player gets the whole time" with scenarios {
   with_server(() => {
-    start_race(["ann", "bob"])
+    _ = start_race(["ann", "bob"])
     wait(50s)
     _ = send("ann", "shove m w\n")
     expect receive("bob") == "ann shoves M west.\n"
     wait(10s)
     news = receive("bob")
     expect news.starts_with("ann is out of time.\n@1 has to come up for air.\n")
-    expect news.ends_with("Your turn: shove, swim or end.\n")
+    expect news.ends_with(own_prompt)
 
     wait(50s)
     expect receive("bob") == ""
@@ -59,7 +59,7 @@ test "a turn lasts five minutes by default, in every room at once" with scenario
 
 test "nothing but a new turn restarts the clock" with scenarios {
   with_server(() => {
-    start_race(["ann", "bob", "cy"])
+    _ = start_race(["ann", "bob", "cy"])
     wait(40s)
     _ = send("ann", "look\ntry m w\nshove d n\nshove m w\nswim 1 c3\n")
     _ = send("di", "join arctic di\nleave\n")
@@ -72,7 +72,7 @@ test "nothing but a new turn restarts the clock" with scenarios {
     wait(40s)
     _ = receive("ann")
     _ = send("bob", "quit\n")
-    expect receive("ann").ends_with("Your turn: shove, swim or end.\n")
+    expect receive("ann").ends_with(own_prompt)
     wait(50s)
     expect receive("ann") == ""
     wait(10s)
@@ -82,7 +82,7 @@ test "nothing but a new turn restarts the clock" with scenarios {
 
 test "a turn ends once, if its player ends it or leaves just as time runs out" with scenarios {
   with_server(() => {
-    start_race(["ann", "bob", "cy"])
+    _ = start_race(["ann", "bob", "cy"])
     line = each("end\n", "leave\n")
     wait(57s + 250ms * each(0..16))  // These fall on both sides of the deadline.
     _ = simulate(only: [], () => send("ann", line))
@@ -94,7 +94,7 @@ test "a turn ends once, if its player ends it or leaves just as time runs out" w
 
 test "an abandoned race runs out its twenty days, and then its clock stops" with scenarios {
   with_server(() => {
-    start_race(["ann"])
+    _ = start_race(["ann"])
     var news = ""
     for _ in 0..25 {
       wait(60s)
@@ -109,7 +109,7 @@ test "an abandoned race runs out its twenty days, and then its clock stops" with
 test "a player who misses a third turn in a row is put out, though he looks, tries and talks"
     with scenarios {
   with_server(() => {
-    key = start_race_for_keys(["ann", "bob"])[1]
+    key = start_race(["ann", "bob"]).key_of("bob")
     lines = each("look\nsay hm\n", "try m w\n")
     for _ in 1..=2 { expect is_bob_out_of_time(bob_dawdles(lines)) }
 
@@ -125,7 +125,7 @@ test "a player who misses a third turn in a row is put out, though he looks, tri
 
 test "a shove or a swim breaks a row of missed turns, though that turn runs out" with scenarios {
   with_server(() => {
-    start_race(["ann", "bob"])
+    _ = start_race(["ann", "bob"])
     move = each("swim 1 d2\n", "shove m w\n")
     for day in 1..=5 {
       expect is_bob_out_of_time(bob_dawdles(if day == 3 { move } else { "look\nsay hm\n" }))
@@ -137,7 +137,7 @@ test "a shove or a swim breaks a row of missed turns, though that turn runs out"
 
 test "a row of missed turns doesn't carry over into the next race" with scenarios {
   with_server(() => {
-    start_race(["ann", "bob"])
+    _ = start_race(["ann", "bob"])
     for _ in 1..=2 { expect is_bob_out_of_time(bob_dawdles("")) }
     idle_for(16, ["ann", "bob"])
     for _ in 19..=20 { expect is_bob_out_of_time(bob_dawdles("")) }
@@ -151,7 +151,7 @@ test "a row of missed turns doesn't carry over into the next race" with scenario
 
 test "somebody who has only computers is put out only once another person comes" with scenarios {
   with_server(() => {
-    _ = start_with_computers("add hal\n")
+    _ = start_race(["ann"], "add hal\n")
     for _ in 0..4 {
       expect wait_out_turn(["ann"])[0].starts_with("ann is out of time.\n")
     }
@@ -164,7 +164,7 @@ test "somebody who has only computers is put out only once another person comes"
 test "a player is put out for missed turns whichever of the two is away, and though he resumed"
     with scenarios {
   with_server(() => {
-    key = start_race_for_keys(["ann", "bob"])[1]
+    key = start_race(["ann", "bob"]).key_of("bob")
     for _ in 1..=2 { expect is_bob_out_of_time(bob_dawdles("")) }
     _ = send("ann", "end\n")
     close("bob")

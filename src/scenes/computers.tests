@@ -3,8 +3,8 @@
 import tasks
 import server/scenarios { close, wait }
 import ./helpers {
-  called_off, gather, idle_for, own_prompt, receive, send, start_race, type_start, wait_until,
-  with_server, wrong_key,
+  called_off, catch_up, gather, idle_for, own_prompt, receive, send, start_race, type_start,
+  wait_until, with_server, wrong_key,
 }
 
 fn idle_through_race() -> Text {
@@ -138,6 +138,25 @@ test "a hard computer wins in its own time, and with the same moves in the next 
   })
 }
 
+test "two hard computers each shove, and then swim from their easternmost whale back"
+    with scenarios {
+  with_server(() => {
+    _ = send("ann", "join arctic ann\nadd hal hard\nadd ivy hard\nstart 30\n")
+    expect send("ann", "end\n").starts_with("""
+      ann ends the turn.
+      hal shoves N south, which pushes E.
+      &1 swims from b2 to a5.
+      &3 swims from h2 to g5.
+      &2 swims from e1 to f4.
+      ivy shoves N north.
+      %1 swims from c2 to a4.
+      %3 swims from i2 to h5.
+      %2 swims from f1 to h2.
+      Night falls.
+      """)
+  })
+}
+
 test "a computer races on while its rival is away, and goes when she forfeits" with scenarios {
   with_server(() => {
     key = start_race(["ann"], "add hal\n").key_of("ann")
@@ -206,5 +225,24 @@ test "a race with a computer goes on for its last person, and is called off even
     expect receive("wes").contains("\nDay 8 ")
     _ = send("bob", "leave\n")
     expect receive("wes") == "bob leaves.\n{called_off}"
+  })
+}
+
+test "a race is called off though a computer has every whale home" with scenarios {
+  with_server(() => {
+    _ = send("wes", "join arctic wes\nadd hal\n")
+    gather("arctic", ["ann"])
+    _ = send("wes", "leave\n")  // So hal moves first.
+    _ = type_start(["ann"])
+    gather("arctic", ["wes"])
+    idle_for(6, ["ann"])
+    view = send("ann", "end\n")
+    expect view.contains("\nDay 8 ") and view.ends_with(own_prompt)
+    expect view.contains("hal has 40 points: all in the bay.\n")
+    catch_up(["wes"])
+
+    expect send("ann", "leave\n") == "ann leaves.\n"
+    expect receive("wes") == "ann leaves.\n{called_off}"
+    expect send("wes", "look\n") == "No: no race is on. Type start.\n"
   })
 }

@@ -96,6 +96,28 @@ test "however a race ends, a player who's away counts in its result, and then le
   })
 }
 
+test "a player who's away leaves at once when a computer ends the race, and her name is free"
+    with scenarios {
+  with_server(() => {
+    _ = start_race(["ann"], "add hal\n")
+    gather("arctic", ["bob"])
+    idle_for(7, ["ann"])
+    turn_began = Clock.monotonic()
+    wait_until(turn_began, 30s)
+    close("ann")
+    expect receive("bob").ends_with("Waiting for ann.\nann has lost the connection.\n")
+
+    wait_until(turn_began, 61s)
+    news = receive("bob")
+    (before_map, map) = news.cut_text("\nDay 8 of 20.")
+    expect before_map.starts_with("ann is out of time.\n") and before_map.contains("hal scores 13.")
+    expect map is some(shown) and shown.contains("hal has 40 points: all in the bay.\n")
+    expect news.ends_with("The race is over. hal wins. Type start for another.\nann leaves.\n")
+    expect send("new", "join arctic ann\n")
+      .contains("ann joins. In the room: hal (easy), bob, ann.\n")
+  })
+}
+
 test "a half-played turn goes on where it was, with the time that's left" with scenarios {
   with_server(() => {
     start = start_race(["ann", "bob"])

@@ -168,3 +168,21 @@ test "a person may say ten lines in thirty seconds, and a resume gives her no mo
     expect_heard(["ann", "bob"], "say 13\n", "ann says: 13\n")
   })
 }
+
+test "each line counts against its speaker for thirty seconds from when it was said"
+    with scenarios {
+  with_server(() => {
+    gather("arctic", ["ann"])
+    (line, heard) = ("say hi\n", "ann says: hi\n")
+    first_line = Clock.monotonic()
+    expect send("ann", line) == heard
+    wait_until(first_line, 20s)
+    expect send("ann", line.repeat(9)) == heard.repeat(9)
+    wait_until(first_line, 29s)
+    expect send("ann", line) == said_too_much
+    wait_until(first_line, 31s)
+    expect send("ann", line.repeat(2)) == heard + said_too_much
+    wait_until(first_line, 51s)
+    expect send("ann", line.repeat(10)) == heard.repeat(9) + said_too_much
+  })
+}

@@ -123,6 +123,22 @@ test "a player who misses a third turn in a row is put out, though he looks, tri
   })
 }
 
+test "a third missed turn forfeits even on the last day, and the result stays to be looked at"
+    with scenarios {
+  with_server(() => {
+    _ = start_race(["ann", "bob"])
+    idle_for(17, ["ann", "bob"])
+    for _ in 18..=19 { expect is_bob_out_of_time(bob_dawdles("")) }
+
+    heard = bob_dawdles("")
+    expect heard[1] == "{put_out}bob leaves.\n"
+    result = send("ann", "look\n")
+    expect heard[0] == "bob leaves.\n{result}"
+    expect result.starts_with("\nDay 20 of 20.") and not result.contains("bob")
+    expect result.ends_with("The race is over. Nobody reached the bay. Type start for another.\n")
+  })
+}
+
 test "a shove or a swim breaks a row of missed turns, though that turn runs out" with scenarios {
   with_server(() => {
     _ = start_race(["ann", "bob"])

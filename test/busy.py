@@ -2,10 +2,9 @@
 """Times a look in a quiet room, while 50 others each race three hard computers as fast as they can,
 and as 490 racers all leave their races to computers."""
 import concurrent.futures
-import resource
 import time
 
-from client import Player, gather, running_server
+from client import gather, running_server, watch
 
 SECONDS = 5
 
@@ -35,9 +34,7 @@ def abandon_races(looker):
         racers += gather(f"left{room}", ["ann"])
         racers[-1].send("add hal hard\nadd ivy hard\nstart 448")
         racers[-1].read_reply()
-        watchers.append(Player("wes"))
-        watchers[-1].send(f"join left{room} wes")
-        watchers[-1].read_until("A race is on.")
+        watchers.append(watch(f"left{room}", "wes"))
 
     for racer in racers:
         racer.send("leave")
@@ -51,8 +48,6 @@ def abandon_races(looker):
 
 
 def main():
-    _, most_files = resource.getrlimit(resource.RLIMIT_NOFILE)
-    resource.setrlimit(resource.RLIMIT_NOFILE, (min(most_files, 4096), most_files))
     with running_server(is_alone=True):
         [looker] = gather("quiet", ["ann"])
         looker.send("start 1")

@@ -2,16 +2,20 @@
 import contextlib
 import fcntl
 import os
+import resource
 import socket
 import subprocess
 
 PORT = int(os.environ["PORT"])
 RESUME_ADVICE = "If you lose your connection, type: "
+LONGEST_TEXT = "x" * 252  # With say and a space, it makes a full line.
 
 
 @contextlib.contextmanager
 def running_server(is_alone=False):
     """The scripts run side by side, so one that times the server waits until no other is running one."""
+    _, most_files = resource.getrlimit(resource.RLIMIT_NOFILE)  # A full server takes 1,000 at each end.
+    resource.setrlimit(resource.RLIMIT_NOFILE, (min(most_files, 4096), most_files))
     command = [os.environ["PROGRAM"], "--listen", f"127.0.0.1:{PORT}"]
     with open(__file__) as lock:
         fcntl.flock(lock, fcntl.LOCK_EX if is_alone else fcntl.LOCK_SH)
@@ -40,6 +44,9 @@ class Player:
 
     def send(self, line):
         self.socket.sendall(f"{line}\n".encode())
+
+    def say_full_lines(self, count):
+        self.send("\n".join([f"say {LONGEST_TEXT}"] * count))
 
     def read_until(self, *starts):
         """Returns the lines up to and including the first that has one of these beginnings."""
@@ -78,3 +85,11 @@ def gather(room, names):
         player.send(f"join {room} {player.name}")
         player.read_until("Type start")
     return players
+
+
+def watch(room, name, is_narrow=False):
+    """Joins a room in which a race is on."""
+    watcher = Player(name, is_narrow)
+    watcher.send(f"join {room} {name}")
+    watcher.read_until("A race is on.")
+    return watcher

@@ -1,6 +1,5 @@
 #!/usr/bin/env python3
 """Fills the built server over real sockets, with players who are there and who are away, and then stops it."""
-import resource
 import time
 
 from client import Player, gather, running_server
@@ -55,8 +54,6 @@ def fill_server():
 
 
 def main():
-    _, most_files = resource.getrlimit(resource.RLIMIT_NOFILE)
-    resource.setrlimit(resource.RLIMIT_NOFILE, (min(most_files, 4096), most_files))
     with running_server() as server:
         come_and_go()
         away_rooms = fill_with_absentees()

@@ -5,16 +5,16 @@ import concurrent.futures
 import threading
 import time
 
-from client import Player, gather, running_server
+from client import LONGEST_TEXT, gather, running_server, watch
 
-LONGEST = "x" * 252
-SAID = [f"cy says: {LONGEST}\n", f"di says: {LONGEST}\n", "ann says: done\n"]
+SAID = [f"cy says: {LONGEST_TEXT}\n", f"di says: {LONGEST_TEXT}\n", "ann says: done\n"]
 
 
-def shout(player, is_done):
-    while not is_done.is_set():
-        player.send("\n".join([f"say {LONGEST}"] * 100))
-    player.send("leave")
+def flood(talker, pause, is_done):
+    """Sends a hundred full lines after each pause."""
+    while not is_done.wait(pause):
+        talker.say_full_lines(100)
+    talker.send("leave")
 
 
 def count_replies(player):
@@ -36,7 +36,7 @@ def read_slowly(player, pause, is_done, heard):
         is_done.wait(pause)
         line = player.lines.readline()
         assert line, "ann was disconnected"
-        if not line.endswith(f" says: {LONGEST}\n"):
+        if not line.endswith(f" says: {LONGEST_TEXT}\n"):
             heard.append(line)
 
 
@@ -45,14 +45,11 @@ def race_in_flood(room, pause):
     ann.send("start 1")
     ann.read_reply()
     bob.read_reply()
-    talkers = [Player("cy"), Player("di")]
-    for talker in talkers:
-        talker.send(f"join {room} {talker.name}")
-        talker.read_until("A race is on.")
+    talkers = [watch(room, name) for name in ["cy", "di"]]
 
     is_done, heard, slowest = threading.Event(), [], 0
     with concurrent.futures.ThreadPoolExecutor(5) as pool:
-        jobs = [pool.submit(shout, talker, is_done) for talker in talkers]
+        jobs = [pool.submit(flood, talker, 0, is_done) for talker in talkers]
         counts = [pool.submit(count_replies, talker) for talker in talkers]
         jobs.append(pool.submit(read_slowly, ann, pause, is_done, heard))
         try:
@@ -76,12 +73,6 @@ def race_in_flood(room, pause):
     assert heard.count("Your turn: shove, swim or end.\n") == 3
 
 
-def flood_steadily(player, is_done):
-    while not is_done.wait(0.05):
-        player.send("\n".join([f"say {LONGEST}"] * 50))
-    player.send("leave")
-
-
 def trickle_until_turn(player):
     """Reads 2,000 bytes a second, and returns when that finds the player's turn."""
     heard = b""
@@ -97,10 +88,9 @@ def wait_for_turn_in_flood():
     bob, ann = gather("trickle", ["bob", "ann"])
     bob.send("start 1")
     bob.read_reply()
-    cy, is_done = Player("cy"), threading.Event()
-    cy.send("join trickle cy")
+    cy, is_done = watch("trickle", "cy"), threading.Event()
     with concurrent.futures.ThreadPoolExecutor(4) as pool:
-        jobs = [pool.submit(flood_steadily, cy, is_done), pool.submit(cy.read_until, "cy leaves."),
+        jobs = [pool.submit(flood, cy, 0.05, is_done), pool.submit(cy.read_until, "cy leaves."),
                 pool.submit(bob.read_until, "cy leaves.")]
         told = pool.submit(trickle_until_turn, ann)
         time.sleep(10)

@@ -2,9 +2,7 @@
 """Has a watcher stop reading while the others talk, finish a race at a script's speed and enter her in the next."""
 import time
 
-from client import RESUME_ADVICE, Player, gather, running_server
-
-FULL_LINE = "say " + "x" * 252
+from client import RESUME_ADVICE, Player, gather, running_server, watch
 
 
 def hear(racers):
@@ -25,13 +23,6 @@ def idle(racers, days, day_seconds=0):
             mover.send("end")
             hear(racers)
         time.sleep(day_seconds)
-
-
-def watch(room, is_narrow):
-    cy = Player("cy", is_narrow)
-    cy.send(f"join {room} cy")
-    cy.read_until("A race is on.")
-    return cy
 
 
 def count_maps(lines):
@@ -56,13 +47,13 @@ def pause_through_moves(room, day, day_seconds):
     racers = gather(room, ["ann", "bob", "di"])
     start(racers)
     idle(racers, day - 1)
-    finish_and_catch_up(racers, 21 - day, watch(room, is_narrow=True), day_seconds)
+    finish_and_catch_up(racers, 21 - day, watch(room, "cy", is_narrow=True), day_seconds)
 
 
 def talk(speaker, listeners, count):
     """Sends this many full lines at once, and returns how many were accepted."""
     said = f"{speaker.name} says: "
-    speaker.send("\n".join([FULL_LINE] * count))
+    speaker.say_full_lines(count)
     accepted = sum(speaker.read_until(said, "No:")[-1].startswith(said) for _ in range(count))
     for listener in listeners * accepted:
         listener.read_until(said)
@@ -72,7 +63,7 @@ def talk(speaker, listeners, count):
 def pause_through_talk(room, is_narrow):
     ann, bob = racers = gather(room, ["ann", "bob"])
     start(racers)
-    cy = watch(room, is_narrow)
+    cy = watch(room, "cy", is_narrow)
     assert [talk(ann, [bob], 10) for _ in range(100)] == [10] + [0] * 99
     time.sleep(1)
     assert talk(ann, [bob], 20) == 0

@@ -79,8 +79,8 @@ class Player:
         self.socket.close()
 
 
-def gather(room, names):
-    players = [Player(name) for name in names]
+def gather(room, names, is_narrow=False):
+    players = [Player(name, is_narrow) for name in names]
     for player in players:
         player.send(f"join {room} {player.name}")
         player.read_until("Type start")

@@ -25,6 +25,7 @@ def running_server(is_alone=False):
             yield server
         finally:
             server.kill()
+            server.wait()
 
 
 class Player:
@@ -47,6 +48,12 @@ class Player:
 
     def say_full_lines(self, count):
         self.send("\n".join([f"say {LONGEST_TEXT}"] * count))
+
+    def drop_in(self, room):
+        """Joins, says ten full lines and leaves, with no wait for a reply."""
+        self.send(f"join {room} {self.name}")
+        self.say_full_lines(10)
+        self.send("leave")
 
     def read_until(self, *starts):
         """Returns the lines up to and including the first that has one of these beginnings."""

@@ -2,7 +2,7 @@
 """Has a watcher stop reading while the others talk, finish a race at a script's speed and enter her in the next."""
 import time
 
-from client import RESUME_ADVICE, Player, gather, running_server, watch
+from client import LONGEST_TEXT, RESUME_ADVICE, Player, gather, running_server, watch
 
 
 def hear(racers):
@@ -69,9 +69,9 @@ def pause_through_talk(room, is_narrow):
     assert talk(ann, [bob], 20) == 0
     di = Player("di")
     for _ in range(15):
-        di.send(f"join {room} di")
-        assert talk(di, racers, 10) == 10
-        di.send("leave")
+        di.drop_in(room)
+        for hearer in [di] + racers:
+            assert hearer.read_until("di leaves.").count(f"di says: {LONGEST_TEXT}") == 10
     finish_and_catch_up(racers, 20, cy)
 
 

@@ -6,27 +6,111 @@ fn Outbox.news(self) -> Text {
   @pieces.filter(piece => piece.kind is :news).map(piece => piece.text).join("")
 }
 
-test "an outbox that overflows ends with a goodbye" {
-  var lobby = Lobby { turn_limit: 60s }, tx = Tx.for_test()
-  client = lobby.connect()
-  for _ in 0..300 { lobby.tell(edit tx, client, "x".repeat(1024)) }
-  outbox = lobby.take_outbox(client)
-  expect outbox.text() == "x".repeat(256 << 10) + "You fell too far behind. Goodbye.\n"
-  expect outbox.is_last
+// A guest's latest connection, and what they were last told to type if they lose it.
+data Caller { client: ClientId, resume_line: Text? = none }
+
+// A lobby and its guests, who go by number. Guest 0 joins as p0, and so on.
+type Party { lobby: Lobby, callers: List<Caller> }
+
+fn Party.new(count: Size, turn_limit: Duration = 60s) -> Party {
+  var lobby = Lobby { turn_limit }
+  callers = List.filled_by(count, _ => Caller { client: lobby.connect() })
+  Party { lobby, callers }
 }
 
-test "the clock doesn't end a turn that began after it looked, or mind a room that's gone" {
-  var lobby = Lobby { turn_limit: 60s }, tx = Tx.for_test()
-  client = lobby.connect()
-  for line in ["join arctic ann", "start 1"] { lobby.run(edit tx, client, command.parse(line)) }
-  _ = tasks.sleep(60s)
-  now = Clock.monotonic()
-  expect lobby.overdue_rooms(now) == ["arctic"]
+fn Party.client(self, who: Int) -> ClientId { @callers[who].client }
 
-  lobby.run(edit tx, client, each(Command.end, :leave))
-  _ = lobby.take_outbox(client)
-  lobby.run_timers(edit tx, "arctic", now)
-  expect not lobby.has_output(client)
+fn Party.resume_line(self, who: Int) -> Text {
+  @callers[who].resume_line else panic("no key was given")
+}
+
+// Types a line, and leaves all that's sent unread.
+fn Party.send(edit self, who: Int, line: Str) fails Refusal {
+  var tx = Tx.for_test()
+  request = command.parse(line) catch _ { panic("a test mistyped a line") }
+  @lobby.run(edit tx, @client(who), request)
+  if request is :start(_) { @note_keys() }
+}
+
+fn Party.note_keys(edit self) {
+  prefix = "If you lose your connection, type: "
+  for edit caller in @callers {
+    unread = (@lobby.clients.get(caller.client) else continue).outbox.text()
+    if unread.lines().last_where(line => line.starts_with(prefix)) is some(line) {
+      caller.resume_line = line.trim_prefix(prefix)
+    }
+  }
+}
+
+fn Party.read(edit self, who: Int) -> Outbox { @lobby.take_outbox(@client(who)) }
+
+fn Party.catch_up(edit self, guests: [Int]) {
+  for who in guests { _ = @read(who) }
+}
+
+fn Party.reply_to(edit self, who: Int, line: Str) -> Text {
+  @catch_up([who])
+  @send(who, line) catch refusal { return "No: {refusal.message}\n" }
+  @read(who).text()
+}
+
+// Gives a guest a new connection, and leaves their old one as it is.
+fn Party.connect(edit self, who: Int) { @callers[who].client = @lobby.connect() }
+
+fn Party.disconnect(edit self, client: ClientId) {
+  var tx = Tx.for_test()
+  @lobby.disconnect(edit tx, client)
+}
+
+fn Party.hang_up(edit self, who: Int) { @disconnect(@client(who)) }
+
+// Returns the reply, on a new connection.
+fn Party.resume(edit self, who: Int) -> Text {
+  @connect(who)
+  @reply_to(who, @resume_line(who))
+}
+
+fn Party.gather(edit self, guests: [Int], room_name: Str = "arctic") {
+  for who in guests { @send(who, "join {room_name} p{who}") }
+}
+
+fn Party.start_race(edit self, guests: [Int], room_name: Str = "arctic") {
+  @gather(guests, room_name)
+  @send(guests[0], "start 1")
+}
+
+fn Party.pass_time(edit self, time: Duration) {
+  var tx = Tx.for_test()
+  _ = tasks.sleep(time)
+  now = Clock.monotonic()
+  for room_name in @lobby.overdue_rooms(now) { @lobby.run_timers(edit tx, room_name, now) }
+}
+
+// Ends a connection, and returns what another hears of it.
+fn Party.news_of_drop(edit self, dropped: Int, hearer: Int) -> Text {
+  @catch_up([hearer])
+  @hang_up(dropped)
+  @read(hearer).text()
+}
+
+fn first_guests(count: Size) -> List<Int> { List.filled_by(count, who => who) }
+
+// What the tests draw.
+
+type Guest = Int where 0 <= it < 5
+const onlooker = 5  // This guest takes none of the drawn actions.
+
+type Seat = Int where 0 <= it < 3
+type PlayerCount = Int where 1 <= it <= 3
+type Pause = Int where 0 <= it < 4  // in even steps, so that deadlines often coincide
+type Move = shove(u8) | swim(u8) | end
+
+fn Move.line(self) -> Text {
+  match self {
+    :shove(n) => "shove {Char('a' + n / 4 % 14)} {"nesw"[n % 4..n % 4 + 1]}"
+    :swim(n) => "swim {1 + n % 3} {Char('a' + n / 3 % 10)}{1 + n / 30 % 2}"
+    :end => "end"
+  }
 }
 
 type Action =
@@ -43,16 +127,11 @@ type Action =
   | swim(u8)
   | end
 
-type Guest = Int where 0 <= it < 5
-
-// A guest's latest connection, and what they were last told to type if they lose it.
-data Caller { client: ClientId, resume_line: Text = "resume arctic abcde12345" }
-
-fn Caller.line_for(self, action: Action, who: Guest) -> Text {
+fn Party.line_for(self, who: Guest, action: Action) -> Text {
   match action {
     :join(is_arctic) => "join {if is_arctic { "arctic" } else { "baffin" }} p{who}"
     :leave | :reconnect => "leave"
-    :resume(_) => @resume_line
+    :resume(_) => @callers[who].resume_line else "resume arctic abcde12345"
     :add(level) => "add {level.name}{who} {level.name}"
     :remove(level) => "remove {level.name}{who}"
     :start => "start 1"
@@ -64,43 +143,329 @@ fn Caller.line_for(self, action: Action, who: Guest) -> Text {
   }
 }
 
-fn resume_line_in(news: Str) -> Text? {
-  prefix = "If you lose your connection, type: "
-  (try news.lines().last_where(line => line.starts_with(prefix))).trim_prefix(prefix)
+// Sends a drawn action's line, which may well be refused.
+fn Party.attempt(edit self, who: Guest, action: Action) {
+  previous = @client(who)
+  if action is :reconnect | :resume(true) { @disconnect(previous) }
+  if action is :reconnect | :resume(_) { @connect(who) }
+  @send(who, @line_for(who, action)) catch _ {}
+  if action is :resume(false) { @disconnect(previous) }
 }
 
-fn perform(edit lobby: Lobby, edit tx: Tx, edit callers: [Caller], who: Guest, action: Action) {
-  edit caller = callers[who]
-  previous = caller.client
-  if resume_line_in(lobby.clients.at(previous).outbox.text()) is some(line) {
-    caller.resume_line = line
-  }
-
-  if action is :reconnect | :resume(true) { lobby.disconnect(edit tx, previous) }
-  if action is :reconnect | :resume(_) { caller.client = lobby.connect() }
-  request = command.parse(caller.line_for(action, who))
-  lobby.run(edit tx, caller.client, request) catch _ {}
-  if action is :resume(false) { lobby.disconnect(edit tx, previous) }
-}
-
-fn pass_time(edit lobby: Lobby, time: Duration) {
-  var tx = Tx.for_test()
-  _ = tasks.sleep(time)
-  now = Clock.monotonic()
-  for room_name in lobby.overdue_rooms(now) { lobby.run_timers(edit tx, room_name, now) }
-}
+// Any commands at all.
 
 test "no order of commands panics, or leaves anything behind" (steps: List<(Guest, Action)>) {
-  var lobby = Lobby { turn_limit: 60s }, tx = Tx.for_test()
-  var callers = List.filled_by(5, _ => Caller { client: lobby.connect() })
-  opening: List<(Guest, Action)> = [(0, :join(true)), (1, :join(true)), (0, :start)]
-  for (who, action) in opening + steps { perform(edit lobby, edit tx, edit callers, who, action) }
+  var party = Party(5)
+  party.start_race([0, 1])
+  for (who, action) in steps { party.attempt(who, action) }
 
-  pass_time(edit lobby, 60s)
-  for caller in callers { lobby.disconnect(edit tx, caller.client) }
-  pass_time(edit lobby, 60s)
-  expect lobby.clients.is_empty() and lobby.rooms.is_empty()
+  party.pass_time(60s)
+  for who in 0..5 { party.hang_up(who) }
+  party.pass_time(60s)
+  expect party.lobby.clients.is_empty() and party.lobby.rooms.is_empty()
 }
+
+// Timers.
+
+test "the clock doesn't end a turn that began after it looked, or mind a room that's gone" {
+  var party = Party(1), tx = Tx.for_test()
+  party.start_race([0])
+  _ = tasks.sleep(60s)
+  now = Clock.monotonic()
+  expect party.lobby.overdue_rooms(now) == ["arctic"]
+
+  party.send(0, each("end", "leave"))
+  party.catch_up([0])
+  party.lobby.run_timers(edit tx, "arctic", now)
+  expect not party.lobby.has_output(party.client(0))
+}
+
+// A turn in which its player does something that's no move, and then perhaps tries one.
+type Aside = say | look | preview | resume | hang_up_late
+data Turn { aside: Aside, move: Move?, is_watched: Bool }
+
+// The rows are counted here from the replies alone.
+test "a player is put out at their third or later missed turn in a row, if anyone else is there" (
+  count: PlayerCount,
+  has_computer: Bool,
+  turns: [Turn; 10],
+) {
+  var party = Party(6), racing = first_guests(count), rows = [0; 3]
+  party.gather(racing)
+  if has_computer and count < 3 { party.send(0, "add hal") }
+  party.send(0, "start 1")
+
+  days = if has_computer { 5 } else { 10 }  // A whale can't cross the sea in five.
+  for day in 0..days {
+    for seat in copy racing {
+      Turn { aside, move, is_watched } = turns[(day + 3 * seat) % 10]
+      _ = party.reply_to(onlooker, if is_watched { "join arctic wes" } else { "leave" })
+      match aside {
+        :say => _ = party.reply_to(seat, "say hm")
+        :look => _ = party.reply_to(seat, "look")
+        :preview => _ = party.reply_to(seat, "try m w")
+        :resume => expect party.resume(seat).contains("is back.")
+        :hang_up_late => {}
+      }
+
+      has_moved = move is some(tried) and not party.reply_to(seat, tried.line()).starts_with("No:")
+      rows[seat] = if has_moved { 0 } else { rows[seat] + 1 }
+      if move is some(:end) { continue }
+
+      party.pass_time(59s)
+      if aside is :hang_up_late { party.hang_up(seat) }
+      others = racing.filter(other => other != seat) + if is_watched { [onlooker] } else { [] }
+      party.catch_up(others)
+      party.pass_time(1s)
+
+      is_out = rows[seat] >= 3 and not others.is_empty()
+      for other in others {
+        expect party.read(other).text().lines().first()
+          == if is_out { "p{seat} leaves." } else { "p{seat} is out of time." }
+      }
+
+      if aside is :hang_up_late {
+        expect party.resume(seat).starts_with("No:") == is_out
+      } else {
+        expect party.read(seat).text().contains("missed too many") == is_out
+        expect party.reply_to(seat, "look").contains("aren't in a room") == is_out
+      }
+
+      if is_out { racing.retain(other => other != seat) }
+    }
+  }
+}
+
+// Dropping and resuming.
+
+test "whoever's connection ends, and whenever, a watcher sees the same race" (
+  steps: List<(Guest, Action)>,
+  dropped: Guest,
+) {
+  var party = Party(6)
+  party.start_race([0, 1])
+  party.gather([onlooker])
+  for (who, action) in steps { party.attempt(who, action) }
+
+  before = party.reply_to(onlooker, "look")
+  party.hang_up(dropped)
+  if before.contains("Waiting for") { expect party.reply_to(onlooker, "look") == before }
+}
+
+test "a thousand players may be away, and the next forfeits at once" {
+  var party = Party(1004)
+  for i in 1..=250 {
+    party.start_race(List.filled_by(4, at => 4 * i + at), "room{i}")
+  }
+
+  for who in 5..1004 { party.hang_up(who) }
+
+  party.start_race([0, 1, 2, 3])
+  expect party.news_of_drop(1, hearer: 0) == "p1 has lost the connection.\n"
+  expect party.news_of_drop(2, hearer: 0) == "p2 leaves.\n"
+
+  // Those who have forfeited no longer count.
+  party.pass_time(60s)
+  expect party.news_of_drop(3, hearer: 0) == "p3 has lost the connection.\n"
+}
+
+test "a connection that has been replaced can't act on a line that was already on its way" {
+  var party = Party(2)
+  party.start_race([0])
+  resume = party.resume_line(0)
+  view = party.reply_to(0, "look")
+  expect party.reply_to(1, resume) == "p0 is back.\n{view}"
+
+  party.send(0, each(resume, "end", "leave", "quit"))
+  party.hang_up(0)
+  expect not party.lobby.has_output(party.client(1))
+  expect party.reply_to(1, "look") == view
+}
+
+type Mishap = play(Move) | hang_up | resume | guess | quit | pause(Pause)
+type Presence = connected | away(seconds: Int) | gone
+
+// Three players race in `shaky`, where they drop and resume. The same race is run in `steady`,
+// where nobody's connection ends, and a player types leave once their twin has quit or been away
+// for the length of a turn. One who's put out of `steady` for missed turns has to be put out of
+// `shaky` too.
+test "a race with drops and resumes is the race without them, and keys stay private" (
+  steps: List<(Seat, Mishap)>,
+) {
+  var shaky = Party(6)
+  shaky.start_race([0, 1, 2])
+  shaky.gather([onlooker])
+  var steady = Party(6)
+  steady.start_race([0, 1, 2])
+  steady.gather([onlooker])
+
+  stranger = 3
+  var presence = List.filled(3, Presence.connected), resumes = [0; 3]
+  for (seat, mishap) in steps {
+    match mishap {
+      :play(move) if presence[seat] is :connected =>
+        expect shaky.reply_to(seat, move.line()) == steady.reply_to(seat, move.line())
+      :hang_up if presence[seat] is :connected => {
+        shaky.hang_up(seat)
+        presence[seat] = :away(0)
+      }
+      :resume if presence[seat] is :gone => expect shaky.reply_to(stranger, shaky.resume_line(seat))
+        .starts_with("No: that key doesn't fit")
+      :resume if resumes[seat] < 20 => {  // The limit has a test of its own.
+        previous = shaky.client(seat)
+        expect shaky.resume(seat) == "p{seat} is back.\n" + steady.reply_to(seat, "look")
+        if presence[seat] is :connected { expect shaky.lobby.take_outbox(previous).is_last }
+        presence[seat] = :connected
+        resumes[seat] += 1
+      }
+      :guess => expect shaky.reply_to(stranger, "resume arctic p{seat}")
+        .starts_with("No: that key doesn't fit")
+      :quit if presence[seat] is :connected => {
+        _ = shaky.reply_to(seat, "quit")
+        _ = steady.reply_to(seat, "leave")
+        presence[seat] = :gone
+      }
+      :pause(count) => for _ in 0..count {
+        shaky.pass_time(20s)
+        steady.pass_time(0s)
+        for at, edit state in presence {
+          if steady.lobby.clients.at(steady.client(at)).room is none { state = :gone }
+          :away(seconds) = state else continue
+          state = if seconds + 20 < 60 { :away(seconds + 20) } else { :gone }
+          if state is :gone { _ = steady.reply_to(at, "leave") }
+        }
+      }
+      else => {}
+    }
+
+    shaky.lobby.clients.each((client, state) => {
+      // Only the watcher and each player's latest connection are in the room.
+      owner = shaky.callers[..3].find_where(caller => caller.client == client)
+      is_playing = owner is some(at) and presence[at] is :connected
+      expect (state.room is not none) == (is_playing or client == shaky.client(onlooker))
+      for at in 0..3 {
+        expect owner == at or not state.outbox.text().contains(shaky.resume_line(at).last_bytes(10))
+      }
+    })
+
+    view = steady.reply_to(onlooker, "look")
+    if view.contains("The race is over.") { break }
+    expect shaky.reply_to(onlooker, "look") == view
+  }
+}
+
+// Computers.
+
+test "however a computer's turn comes it's played, and no room outlasts its last person" (
+  level: Level,
+  moves_first: Bool,
+  steps: List<(Guest, Action?)>,
+) {
+  var party = Party(5)
+  opening: List<(Guest, Action?)> = [
+    (0, :join(true)),
+    (0, :add(level)),
+    (1, :join(true)),
+    (0, if moves_first { :leave } else { :look }),
+    (1, :start),
+  ]
+
+  for (who, step) in opening + steps {
+    if step is some(action) { party.attempt(who, action) } else { party.pass_time(30s) }
+
+    // Between changes, every room has a person in it, and no race is waiting for a computer.
+    party.lobby.rooms.each((_, place) => {
+      expect place.has_person()
+      var untouched = copy place
+      expect untouched.play_computers().is_empty()
+    })
+  }
+
+  for who in 0..5 { party.hang_up(who) }
+  party.pass_time(60s)
+  expect party.lobby.rooms.is_empty()
+}
+
+test "a race with computers is the same, however long its person takes and however she resumes" (
+  seed: Seed,
+  levels: [Level; 2],
+  turns: [(u8, Pause, Bool); 3],
+) {
+  var slow = Party(1, turn_limit: 300s), quick = Party(1)
+  for line in [
+    "join arctic ann",
+    "add hal {levels[0].name}",
+    "add ivy {levels[1].name}",
+    "start {seed}",
+  ] {
+    slow.send(0, line)
+    quick.send(0, line)
+  }
+
+  for (shove, pause, drops) in turns {
+    if drops { slow.hang_up(0) }
+    slow.pass_time(20s * pause)
+    if drops { _ = slow.resume(0) }
+    for move in [Move.shove(shove), :end] {
+      expect slow.reply_to(0, move.line()) == quick.reply_to(0, move.line())
+    }
+  }
+}
+
+// Talk.
+
+type LineCount = Int where 1 <= it <= 12
+type Chatter = say(LineCount) | say_key | rejoin | resume | next_race | pause(Pause)
+
+// The model is just the times of each person's accepted lines.
+test "each person is heard for ten lines in any thirty seconds, whatever anyone does meanwhile" (
+  steps: [(Seat, Chatter); 10],
+) {
+  people = first_guests(3)
+  var party = Party(3), said_at = List.filled(3, List<Int>()), seconds = 0
+  party.start_race(people)
+  for (seat, chatter) in steps {
+    party.catch_up(people)
+    match chatter {
+      :say(count) => for _ in 0..count {
+        is_allowed = said_at[seat].count(then => seconds - then < 30) < 10
+        if is_allowed { said_at[seat].push(seconds) }
+        heard = if is_allowed { "p{seat} says: hi\n" } else { "" }
+        expect party.reply_to(seat, "say hi")
+          == if is_allowed { heard } else { "No: you've said too much. Try again shortly.\n" }
+        for other in people {
+          if other != seat { expect party.read(other).text() == heard }
+        }
+      }
+      :say_key => if party.callers[seat].resume_line is some(line) {
+        expect party.reply_to(seat, "say {line}").contains("has your key in it")
+      }
+      :rejoin => {
+        party.send(seat, "leave")
+        party.gather([seat])
+        said_at[seat].clear()
+        party.callers[seat].resume_line = none
+      }
+      :resume => if party.callers[seat].resume_line is not none {
+        party.hang_up(seat)
+        expect party.resume(seat).starts_with("p{seat} is back.")
+      }
+      :next_race => {
+        while people.any(who => party.lobby.rooms.at("arctic").is_racer(party.client(who))) {
+          for who in people { _ = party.reply_to(who, "end") }
+        }
+
+        party.send(seat, "start 1")
+      }
+      :pause(count) => {
+        _ = tasks.sleep(10s * count)
+        seconds += 10 * count
+      }
+    }
+  }
+}
+
+// Falling behind.
 
 // A racer who falls too far behind is disconnected, so that mustn't be up to anyone else. Talk
 // doesn't count toward that.
@@ -109,25 +474,21 @@ test "whatever the others type, and however often, a racer gets only a few scree
   computer: Level?,
   script: List<(Guest, Action)>,
 ) {
-  var lobby = Lobby { turn_limit: 60s }, tx = Tx.for_test()
-  var callers = List.filled_by(5, _ => Caller { client: lobby.connect() })
+  var party = Party(5)
   rival = Guest((racer + 1) % 5)
-  for who in [min(racer, rival), max(racer, rival)] {
-    perform(edit lobby, edit tx, edit callers, who, :join(true))
-  }
-
+  party.gather([min(racer, rival), max(racer, rival)])
   if computer is some(level) {
-    for who in [racer, rival] { perform(edit lobby, edit tx, edit callers, who, :add(level)) }
+    for who in [racer, rival] { party.attempt(who, :add(level)) }
   }
 
-  perform(edit lobby, edit tx, edit callers, racer, :start)
-  var sent = lobby.take_outbox(callers[racer].client).text().size
+  party.send(racer, "start 1")
+  var sent = party.read(racer).text().size
   loop {
     for (who, action) in script {
-      if who != racer { perform(edit lobby, edit tx, edit callers, who, action) }
+      if who != racer { party.attempt(who, action) }
     }
 
-    news = lobby.take_outbox(callers[racer].client).news()
+    news = party.read(racer).news()
     sent += news.size
     expect sent < 16 << 10
     if news.is_empty() { break }
@@ -137,11 +498,9 @@ test "whatever the others type, and however often, a racer gets only a few scree
 // What the others do while somebody pauses.
 type Stretch = burst(Guest, Action, Action) | race(shove: u8) | wait
 
-type RivalCount = Int where 1 <= it <= 3
-
-fn steps_of(stretch: Stretch) -> List<(Guest, Action)> {
+fn Stretch.steps(self) -> List<(Guest, Action)> {
   var steps = List<(Guest, Action)>()
-  match stretch {
+  match self {
     :burst(who, first, second) => for _ in 0..25 { steps += [(who, first), (who, second)] }
     :race(shove) => for _ in 0..20 {
       for who in 0..5 {
@@ -154,409 +513,39 @@ fn steps_of(stretch: Stretch) -> List<(Guest, Action)> {
   steps
 }
 
-fn read_everything(edit lobby: Lobby, edit callers: [Caller]) {
-  for edit caller in callers {
-    if resume_line_in(lobby.take_outbox(caller.client).text()) is some(line) {
-      caller.resume_line = line
-    }
-  }
-}
-
-// Returns the lines of news that cy gets, without her key, which is random. If she pauses, it's as
-// if her connection were full already, as talk can make it: nothing leaves her outbox.
-fn news_for_cy(
-  rivals: RivalCount,
+// Returns the lines of news that the onlooker gets, without her key, which is random. If she
+// pauses, it's as if her connection were full already, as talk can make it: nothing leaves her
+// outbox.
+fn news_for_onlooker(
+  rivals: PlayerCount,
   watches: Bool,
   stretches: [Stretch],
   pauses: Bool,
 ) -> List<Text> {
-  var lobby = Lobby { turn_limit: 60s }, tx = Tx.for_test(), news = ""
-  var callers = List.filled_by(5, _ => Caller { client: lobby.connect() })
-  cy = lobby.connect()
-  for who in 0..rivals { perform(edit lobby, edit tx, edit callers, who, :join(true)) }
-  if watches { perform(edit lobby, edit tx, edit callers, 0, :start) }
-  lobby.run(edit tx, cy, :join("arctic", "cy"))
+  var party = Party(6), news = ""
+  party.gather(first_guests(rivals))
+  if watches { party.send(0, "start 1") }
+  party.gather([onlooker])
   for stretch in stretches {
-    if stretch is :wait { pass_time(edit lobby, 10s) }
-    for (who, action) in steps_of(stretch) + [(0, :start)] {
-      perform(edit lobby, edit tx, edit callers, who, action)
-      read_everything(edit lobby, edit callers)
-      if not pauses { news.add(lobby.take_outbox(cy).news()) }
+    if stretch is :wait { party.pass_time(10s) }
+    for (who, action) in stretch.steps() + [(0, :start)] {
+      party.attempt(who, action)
+      party.catch_up(first_guests(5))
+      if not pauses { news.add(party.read(onlooker).news()) }
     }
   }
 
-  news.add(lobby.take_outbox(cy).news())
+  news.add(party.read(onlooker).news())
   news.lines().map(line => Text(line.cut_text("resume arctic").0))
 }
 
 test "whatever the others do for most of a minute, somebody who pauses gets the same news" (
-  rivals: RivalCount,
+  rivals: PlayerCount,
   watches: Bool,
   stretches: [Stretch; 5],
 ) {
-  paused = news_for_cy(rivals, watches, stretches, pauses: true)
-  kept_up = news_for_cy(rivals, watches, stretches, pauses: false)
+  paused = news_for_onlooker(rivals, watches, stretches, pauses: true)
+  kept_up = news_for_onlooker(rivals, watches, stretches, pauses: false)
   expect paused.last() == kept_up.last()
   expect paused == kept_up
-}
-
-fn reply_to(edit lobby: Lobby, client: ClientId, line: Str) -> Text {
-  var tx = Tx.for_test()
-  _ = lobby.take_outbox(client)
-  lobby.run(edit tx, client, command.parse(line)) catch refusal { return "No: {refusal.message}\n" }
-  lobby.take_outbox(client).text()
-}
-
-test "whoever's connection ends, and whenever, a watcher sees the same race" (
-  steps: List<(Guest, Action)>,
-  dropped: Guest,
-) {
-  var lobby = Lobby { turn_limit: 60s }, tx = Tx.for_test()
-  var callers = List.filled_by(5, _ => Caller { client: lobby.connect() })
-  opening: List<(Guest, Action)> = [(0, :join(true)), (1, :join(true)), (0, :start)]
-  for (who, action) in opening { perform(edit lobby, edit tx, edit callers, who, action) }
-  watcher = lobby.connect()
-  _ = reply_to(edit lobby, watcher, "join arctic watcher")
-  for (who, action) in steps { perform(edit lobby, edit tx, edit callers, who, action) }
-
-  before = reply_to(edit lobby, watcher, "look")
-  lobby.disconnect(edit tx, callers[dropped].client)
-  if before.contains("Waiting for") { expect reply_to(edit lobby, watcher, "look") == before }
-}
-
-// Starts a race in a new room, and returns its players.
-fn start_race(edit lobby: Lobby, room_name: Str, count: Size) -> List<ClientId> {
-  players = List.filled_by(count, _ => lobby.connect())
-  for at, player in players { _ = reply_to(edit lobby, player, "join {room_name} p{at}") }
-  var tx = Tx.for_test()
-  lobby.run(edit tx, players[0], :start(1))
-  players
-}
-
-// Ends a connection, and returns what another hears of it.
-fn news_of_drop(edit lobby: Lobby, dropped: ClientId, hearer: ClientId) -> Text {
-  var tx = Tx.for_test()
-  _ = lobby.take_outbox(hearer)
-  lobby.disconnect(edit tx, dropped)
-  lobby.take_outbox(hearer).text()
-}
-
-test "a thousand players may be away, and the next forfeits at once" {
-  var lobby = Lobby { turn_limit: 60s }, tx = Tx.for_test()
-  for i in 0..250 {
-    for at, player in start_race(edit lobby, "room{i}", 4) {
-      if (i, at) != (0, 0) { lobby.disconnect(edit tx, player) }
-    }
-  }
-
-  players = start_race(edit lobby, "arctic", 4)
-  expect news_of_drop(edit lobby, players[1], players[0]) == "p1 has lost the connection.\n"
-  expect news_of_drop(edit lobby, players[2], players[0]) == "p2 leaves.\n"
-
-  // Those who have forfeited no longer count.
-  pass_time(edit lobby, 60s)
-  expect news_of_drop(edit lobby, players[3], players[0]) == "p3 has lost the connection.\n"
-}
-
-test "a connection that has been replaced can't act on a line that was already on its way" {
-  var lobby = Lobby { turn_limit: 60s }, tx = Tx.for_test()
-  first = lobby.connect()
-  second = lobby.connect()
-  _ = reply_to(edit lobby, first, "join arctic ann")
-  resume = resume_line_in(reply_to(edit lobby, first, "start 1")) else panic("no key was given")
-  view = reply_to(edit lobby, first, "look")
-  expect reply_to(edit lobby, second, resume) == "ann is back.\n{view}"
-
-  lobby.run(edit tx, first, command.parse(each(resume, "end", "leave", "quit")))
-  lobby.disconnect(edit tx, first)
-  expect not lobby.has_output(second)
-  expect reply_to(edit lobby, second, "look") == view
-}
-
-type Seat = Int where 0 <= it < 3
-type Pause = Int where 0 <= it < 4  // in even steps, so that deadlines often coincide
-type Move = shove(u8) | swim(u8) | end
-type Mishap = play(Move) | hang_up | resume | guess | quit | pause(Pause)
-type Presence = connected | away(seconds: Int) | gone
-
-fn Move.line(self) -> Text {
-  match self {
-    :shove(n) => "shove {Char('a' + n / 4 % 14)} {"nesw"[n % 4..n % 4 + 1]}"
-    :swim(n) => "swim {1 + n % 3} {Char('a' + n / 3 % 10)}{1 + n / 30 % 2}"
-    :end => "end"
-  }
-}
-
-// Three players race in `shaky`, where they drop and resume. The same race is run in `steady`,
-// where nobody's connection ends, and a player types leave when the ticket's rules say that they
-// forfeit. One who's put out of `steady` for missed turns has to be put out of `shaky` too.
-test "a race with drops and resumes is the race without them, and keys stay private" (
-  steps: List<(Seat, Mishap)>,
-) {
-  var shaky = Lobby { turn_limit: 60s }, steady = Lobby { turn_limit: 60s }, tx = Tx.for_test()
-  var players = start_race(edit shaky, "arctic", 3)
-  twins = start_race(edit steady, "arctic", 3)
-  resume_lines = players.map(player => {
-    resume_line_in(shaky.clients.at(player).outbox.text()) else panic("no key was given")
-  })
-
-  watcher = shaky.connect()
-  twin_watcher = steady.connect()
-  _ = reply_to(edit shaky, watcher, "join arctic watcher")
-  _ = reply_to(edit steady, twin_watcher, "join arctic watcher")
-  var presence = List.filled(3, Presence.connected), resumes = [0; 3]
-  for (seat, mishap) in steps {
-    match mishap {
-      :play(move) if presence[seat] is :connected => {
-        line = move.line()
-        expect reply_to(edit shaky, players[seat], line) == reply_to(edit steady, twins[seat], line)
-      }
-      :hang_up if presence[seat] is :connected => {
-        shaky.disconnect(edit tx, players[seat])
-        presence[seat] = :away(0)
-      }
-      :resume if resumes[seat] < 20 => {  // The limit has a test of its own.
-        newcomer = shaky.connect()
-        reply = reply_to(edit shaky, newcomer, resume_lines[seat])
-        if presence[seat] is :gone {
-          expect reply.starts_with("No: that key doesn't fit")
-          continue
-        }
-
-        expect reply == "p{seat} is back.\n" + reply_to(edit steady, twins[seat], "look")
-        if presence[seat] is :connected { expect shaky.take_outbox(players[seat]).is_last }
-        players[seat] = newcomer
-        presence[seat] = :connected
-        resumes[seat] += 1
-      }
-      :guess => expect reply_to(edit shaky, shaky.connect(), "resume arctic p{seat}")
-        .starts_with("No: that key doesn't fit")
-      :quit if presence[seat] is :connected => {
-        _ = reply_to(edit shaky, players[seat], "quit")
-        _ = reply_to(edit steady, twins[seat], "leave")
-        presence[seat] = :gone
-      }
-      :pause(count) => for _ in 0..count {
-        pass_time(edit shaky, 20s)
-        pass_time(edit steady, 0s)
-        for at, edit state in presence {
-          if steady.clients.at(twins[at]).room is none { state = :gone }
-          :away(seconds) = state else continue
-          state = if seconds + 20 < 60 { :away(seconds + 20) } else { :gone }
-          if state is :gone { _ = reply_to(edit steady, twins[at], "leave") }
-        }
-      }
-      else => {}
-    }
-
-    shaky.clients.each((client, state) => {
-      // Only the watcher and each player's latest connection are in the room.
-      owner = players.find(client)
-      is_playing = owner is some(at) and presence[at] is :connected
-      expect (state.room is not none) == (is_playing or client == watcher)
-      for at, line in resume_lines {
-        expect owner == at or not state.outbox.text().contains(line.last_bytes(10))
-      }
-    })
-
-    view = reply_to(edit steady, twin_watcher, "look")
-    if view.contains("The race is over.") { break }
-    expect reply_to(edit shaky, watcher, "look") == view
-  }
-}
-
-// Between changes, every room has a person in it, and no race is waiting for a computer.
-fn expect_no_computer_in_charge(lobby: Lobby) {
-  lobby.rooms.each((_, place) => {
-    expect place.has_person()
-    var untouched = copy place
-    expect untouched.play_computers().is_empty()
-  })
-}
-
-test "however a computer's turn comes it's played, and no room outlasts its last person" (
-  level: Level,
-  moves_first: Bool,
-  steps: List<(Guest, Action?)>,
-) {
-  var lobby = Lobby { turn_limit: 60s }, tx = Tx.for_test()
-  var callers = List.filled_by(5, _ => Caller { client: lobby.connect() })
-  opening: List<(Guest, Action?)> = [
-    (0, :join(true)),
-    (0, :add(level)),
-    (1, :join(true)),
-    (0, if moves_first { :leave } else { :look }),
-    (1, :start),
-  ]
-
-  for (who, step) in opening + steps {
-    if step is some(action) {
-      perform(edit lobby, edit tx, edit callers, who, action)
-    } else {
-      pass_time(edit lobby, 30s)
-    }
-
-    expect_no_computer_in_charge(lobby)
-  }
-
-  for caller in callers { lobby.disconnect(edit tx, caller.client) }
-  pass_time(edit lobby, 60s)
-  expect lobby.rooms.is_empty()
-}
-
-test "a race with computers is the same, however long its person takes and however she resumes" (
-  seed: Seed,
-  levels: [Level; 2],
-  turns: [(u8, Pause, Bool); 3],
-) {
-  var slow = Lobby { turn_limit: 300s }, quick = Lobby { turn_limit: 60s }, tx = Tx.for_test()
-  var ann = slow.connect(), resume_line = ""
-  twin = quick.connect()
-  for line in [
-    "join arctic ann",
-    "add hal {levels[0].name}",
-    "add ivy {levels[1].name}",
-    "start {seed}",
-  ] {
-    resume_line = resume_line_in(reply_to(edit slow, ann, line)) else ""
-    _ = reply_to(edit quick, twin, line)
-  }
-
-  for (shove, pause, drops) in turns {
-    if drops { slow.disconnect(edit tx, ann) }
-    pass_time(edit slow, 20s * pause)
-    if drops {
-      ann = slow.connect()
-      _ = reply_to(edit slow, ann, resume_line)
-    }
-
-    for line in [Caller { client: ann }.line_for(:shove(shove), 0), "end"] {
-      expect reply_to(edit slow, ann, line) == reply_to(edit quick, twin, line)
-    }
-  }
-}
-
-// A turn in which its player does something that's no move, and then perhaps tries one.
-type Aside = say | look | preview | resume | hang_up_late
-data Turn { aside: Aside, move: Move?, is_watched: Bool }
-
-// The rows are counted here from the replies alone.
-test "a player is put out at their third or later missed turn in a row, if anyone else is there" (
-  count: RivalCount,
-  has_computer: Bool,
-  turns: [Turn; 10],
-) {
-  var lobby = Lobby { turn_limit: 60s }, tx = Tx.for_test()
-  var players = List.filled_by(count, _ => lobby.connect())
-  watcher = lobby.connect()
-  for at, player in players { _ = reply_to(edit lobby, player, "join arctic p{at}") }
-  if has_computer and count < 3 { _ = reply_to(edit lobby, players[0], "add hal") }
-  lobby.run(edit tx, players[0], :start(1))
-  resume_lines = players.map(player => {
-    resume_line_in(lobby.take_outbox(player).text()) else panic("no key was given")
-  })
-
-  var racing = List.filled_by(count, seat => seat), rows = [0; 3]
-  days = if has_computer { 5 } else { 10 }  // A whale can't cross the sea in five.
-  for day in 0..days {
-    for seat in copy racing {
-      Turn { aside, move, is_watched } = turns[(day + 3 * seat) % 10]
-      _ = reply_to(edit lobby, watcher, if is_watched { "join arctic wes" } else { "leave" })
-      match aside {
-        :say => _ = reply_to(edit lobby, players[seat], "say hm")
-        :look => _ = reply_to(edit lobby, players[seat], "look")
-        :preview => _ = reply_to(edit lobby, players[seat], "try m w")
-        :resume => {
-          players[seat] = lobby.connect()
-          expect reply_to(edit lobby, players[seat], resume_lines[seat]).contains("is back.")
-        }
-        :hang_up_late => {}
-      }
-
-      has_moved = move is some(tried)
-        and not reply_to(edit lobby, players[seat], tried.line()).starts_with("No:")
-      rows[seat] = if has_moved { 0 } else { rows[seat] + 1 }
-      if move is some(:end) { continue }
-
-      pass_time(edit lobby, 59s)
-      if aside is :hang_up_late { lobby.disconnect(edit tx, players[seat]) }
-      others = racing.filter(other => other != seat).map(other => players[other])
-        + if is_watched { [watcher] } else { [] }
-      for other in others { _ = lobby.take_outbox(other) }
-      pass_time(edit lobby, 1s)
-
-      is_out = rows[seat] >= 3 and not others.is_empty()
-      for other in others {
-        expect lobby.take_outbox(other).text().lines().first()
-          == if is_out { "p{seat} leaves." } else { "p{seat} is out of time." }
-      }
-
-      if aside is :hang_up_late {
-        players[seat] = lobby.connect()
-        expect reply_to(edit lobby, players[seat], resume_lines[seat]).starts_with("No:") == is_out
-      } else {
-        expect lobby.take_outbox(players[seat]).text().contains("missed too many") == is_out
-        expect reply_to(edit lobby, players[seat], "look").contains("aren't in a room") == is_out
-      }
-
-      if is_out { racing.retain(other => other != seat) }
-    }
-  }
-}
-
-type LineCount = Int where 1 <= it <= 12
-type Chatter = say(LineCount) | say_key | rejoin | resume | next_race | pause(Pause)
-
-// The model is just the times of each person's accepted lines.
-test "each person is heard for ten lines in any thirty seconds, whatever anyone does meanwhile" (
-  steps: [(Seat, Chatter); 10],
-) {
-  var lobby = Lobby { turn_limit: 60s }, tx = Tx.for_test()
-  var people = start_race(edit lobby, "arctic", 3), resume_lines = List<Text?>.filled(3, none)
-  var said_at = List.filled(3, List<Int>()), seconds = 0
-  for (seat, chatter) in steps {
-    for at, person in people {
-      resume_lines[at] = resume_line_in(lobby.take_outbox(person).text()) else resume_lines[at]
-    }
-
-    match chatter {
-      :say(count) => for _ in 0..count {
-        is_allowed = said_at[seat].count(then => seconds - then < 30) < 10
-        if is_allowed { said_at[seat].push(seconds) }
-        heard = if is_allowed { "p{seat} says: hi\n" } else { "" }
-        expect reply_to(edit lobby, people[seat], "say hi")
-          == if is_allowed { heard } else { "No: you've said too much. Try again shortly.\n" }
-        for other in people {
-          if other != people[seat] { expect lobby.take_outbox(other).text() == heard }
-        }
-      }
-      :say_key => if resume_lines[seat] is some(line) {
-        expect reply_to(edit lobby, people[seat], "say {line}").contains("has your key in it")
-      }
-      :rejoin => {
-        for line in ["leave", "join arctic p{seat}"] {
-          _ = reply_to(edit lobby, people[seat], line)
-        }
-
-        said_at[seat].clear()
-        resume_lines[seat] = none
-      }
-      :resume => if resume_lines[seat] is some(line) {
-        lobby.disconnect(edit tx, people[seat])
-        people[seat] = lobby.connect()
-        expect reply_to(edit lobby, people[seat], line).starts_with("p{seat} is back.")
-      }
-      :next_race => {
-        while people.any(person => lobby.rooms.at("arctic").is_racer(person)) {
-          for person in people { _ = reply_to(edit lobby, person, "end") }
-        }
-
-        lobby.run(edit tx, people[seat], :start(1))
-      }
-      :pause(count) => {
-        _ = tasks.sleep(10s * count)
-        seconds += 10 * count
-      }
-    }
-  }
 }

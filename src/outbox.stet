@@ -74,3 +74,11 @@ test "an outbox holds 64 KB of talk in small pieces, which takes no room from th
   outbox.add(:news, "n".repeat(256 << 10))
   expect not outbox.is_last
 }
+
+test "an outbox that overflows ends with a goodbye" {
+  var outbox = Outbox()
+  for _ in 0..300 { outbox.add(:news, "x".repeat(1024)) }
+  expect outbox.pieces
+    == [Piece { kind: :news, text: "x".repeat(256 << 10) + "You fell too far behind. Goodbye.\n" }]
+  expect outbox.is_last
+}

@@ -4,14 +4,14 @@ import ./pictures { cell, sea_of }
 const ann = ClientId(1)
 const bob = ClientId(2)
 
-// Ann and Bob race from this position.
+// Ann and Bob have just started a race, whose sea is then swapped for this one.
 fn room_of(picture: [Str], whales: [(Str, Str)]) -> Room {
-  members: List<Member> = [
-    Member { player: :person(ann), name: "ann", pod: :first },
-    Member { player: :person(bob), name: "bob", pod: :second },
-  ]
-
-  Room { name: "arctic", members, race: Race(sea_of(picture, whales)) }
+  var room = Room("arctic")
+  _ = room.join(ann, "ann", Clock.monotonic())
+  _ = room.join(bob, "bob", Clock.monotonic())
+  _ = room.start(ann, 1)
+  room.race = Race(sea_of(picture, whales))
+  room
 }
 
 fn heard_by(client: ClientId, messages: [Message]) -> Text {
@@ -114,7 +114,6 @@ test "a player who's away doesn't forfeit once her whales are home, even if one 
   var room =
     room_of(["...................AA", "...................AA"], [("@1", "a22"), ("&1", "c1")])
   start = Clock.monotonic()
-  room.turn_began = start
   _ = room.shove(ann, Shove { floe: 0, direction: :east })
   _ = room.mark_away(ann, start + 1s)
   _ = tasks.sleep(60s)

@@ -14,7 +14,7 @@ const output_added = tasks.Notify.new()
 data Client {
   outbox: Outbox = Outbox(),
   room: Name? = none,
-  put_out_at: MonotonicTime? = none,  // When they were last put out of a race for missing turns.
+  race_ended_at: MonotonicTime? = none,  // When they last stopped playing or watching a race.
 }
 
 pub shared port Shared = SharedState<Lobby>
@@ -57,17 +57,7 @@ fn Lobby.overdue_rooms(self, now: MonotonicTime) -> List<Name> {
 // A player may have moved, or the room may have emptied, since it was found to be overdue.
 fn Lobby.run_timers(edit self, edit tx: Tx, room_name: Name, now: MonotonicTime) {
   while @rooms.get(room_name)?.overdue_timer(now, @turn_limit) is some(timer) {
-    match timer {
-      :turn => @change_room(edit tx, room_name, place => place.end_overdue_turn())
-      :last_chance(client) if @clients.has(client) => {
-        @tell(edit tx, client, "You've missed too many turns in a row.\n")
-        @leave(edit tx, client, room_name)
-        @clients.at_to_edit(client).put_out_at = now
-      }
-      // These players are away, so they have no connection.
-      :last_chance(client) | :absence(client) =>
-        @change_room(edit tx, room_name, place => place.leave(client))
-    }
+    @change_room(edit tx, room_name, place => place.expire(timer))
   }
 }
 
@@ -132,8 +122,8 @@ fn Lobby.room_of(self, client: ClientId) -> Name {
   @clients.at(client).room else fail Refusal.not_in_a_room
 }
 
-// Changes a room, and delivers the news. Whatever can begin a turn or end a race has to go through
-// here.
+// Changes a room, and delivers the news. Whatever can begin a turn, end a race or take somebody out
+// of a room has to go through here.
 fn Lobby.change_room<E>(
   edit self,
   edit tx: Tx,
@@ -141,9 +131,21 @@ fn Lobby.change_room<E>(
   action: fn(edit Room) -> List<Message> fails E,
 ) fails E {
   edit place = @rooms.at_to_edit(room_name)
+  was_racing = place.is_racing()
+  were_present = place.present()
   news = action(edit place)
   computers_news = place.play_computers()
   farewells = place.dismiss_away_if_over()
+
+  present = place.present()
+  for client in were_present {
+    has_gone = not present.has(client)
+    if has_gone { @clients.at_to_edit(client).room = none }
+    if was_racing and (has_gone or not place.is_racing()) {
+      @clients.at_to_edit(client).race_ended_at = Clock.monotonic()
+    }
+  }
+
   if not place.has_person() { @rooms.remove(room_name) }
   @deliver(edit tx, news + computers_news + farewells)
 }
@@ -175,7 +177,6 @@ fn Lobby.resume(edit self, edit tx: Tx, client: ClientId, room: Str, key: Str) {
 
 fn Lobby.leave(edit self, edit tx: Tx, client: ClientId, room_name: Name) {
   @change_room(edit tx, room_name, place => place.leave(client))
-  @clients.at_to_edit(client).room = none
 }
 
 // The speaker's own line is the reply to their command, so it's news.
@@ -212,10 +213,10 @@ fn Lobby.tell_last(edit self, edit tx: Tx, client: ClientId, text: Str) {
 // Wakes a client's task when something is added to its outbox.
 pub fn output_signal(client: ClientId) -> tasks.Notify { output_added.derive(Int(client)) }
 
-// The latest time at which a race was on in the client's room, or in the one they were put out of.
+// The latest time at which the client was playing or watching a race.
 pub fn Lobby.last_raced(self, client: ClientId, now: MonotonicTime) -> MonotonicTime? {
-  room_name = @clients.at(client).room else return @clients.at(client).put_out_at
-  @rooms.at(room_name).last_raced(now)
+  is_racing = @clients.at(client).room is some(room_name) and @rooms.at(room_name).is_racing()
+  if is_racing { now } else { @clients.at(client).race_ended_at }
 }
 
 pub fn Lobby.has_output(self, client: ClientId) -> Bool {

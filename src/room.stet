@@ -34,7 +34,7 @@ pub type Room {
   name: Name,
   members: List<Member> = [],
   race: Race? = none,
-  turn_began: MonotonicTime? = none,  // Once a race is over, this is when it ended.
+  turn_began: MonotonicTime? = none,  // It's only read while a race is on.
   recent_joins: Window = Window(),
 }
   claim @members.size <= 4
@@ -91,7 +91,7 @@ pub fn Room.new(name: Name) -> Room { Room { name } }
 
 pub fn Room.has_person(self) -> Bool { @members.any(member => member.is_person()) }
 
-fn Room.is_racing(self) -> Bool { @race is some(game) and not game.is_over() }
+pub fn Room.is_racing(self) -> Bool { @race is some(game) and not game.is_over() }
 
 pub fn Room.is_racer(self, client: ClientId) -> Bool {
   @is_racing() and @member(client).pod is not none

@@ -23,8 +23,11 @@ pub fn Room.preview(self, client: ClientId, shove: Shove) -> List<Message> {
 
 fn Room.announce(edit self, events: [Event]) -> List<Message> {
   news = @tell_all(events.map(event => report.news(event, @players())).join(""))
-  if events.has(:turn_ended) and @moving_computer() is none { news + @begin_turn() } else { news }
+  if not events.has(:turn_ended) or @moving_computer() is not none { return news }
+  news + if @is_racing() { @begin_turn() } else { @show_all() }
 }
+
+fn Room.show_all(self) -> List<Message> { @present().map(client => @view(client)) }
 
 // With no pod to show, it shows the reader's own, or for a watcher the one whose turn it is.
 fn Room.view(self, reader: ClientId, shown: Pod? = none) -> Message {
@@ -42,7 +45,8 @@ fn Member.label(self) -> Text {
   if @player is :computer(level) { "{@name} ({level.name})" } else { @name }
 }
 
-fn Room.present(self) -> List<ClientId> {
+// The people here who aren't away.
+pub fn Room.present(self) -> List<ClientId> {
   @members.filter_map(member => if member.is_away() { none } else { member.client() })
 }
 

@@ -138,7 +138,6 @@ fn Room.unseat(edit self, leaver: Member) -> List<Message> {
   }
 
   if not is_called_off { return farewell }
-  @turn_began = Clock.monotonic()
   farewell + @tell_all("The race is called off. Type start for another.\n")
 }
 

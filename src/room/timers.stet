@@ -8,12 +8,7 @@ pub type Timer = turn | last_chance(ClientId) | absence(ClientId)
 // Starts the turn's clock, and shows everyone the sea.
 fn Room.begin_turn(edit self) -> List<Message> {
   @turn_began = Clock.monotonic()
-  @present().map(client => @view(client))
-}
-
-// The latest time at which a race was on here.
-pub fn Room.last_raced(self, now: MonotonicTime) -> MonotonicTime? {
-  if @is_racing() { now } else { @turn_began }
+  @show_all()
 }
 
 spec fn Room.is_turn_overdue(self, now: MonotonicTime, turn_limit: Duration) -> Bool {
@@ -116,7 +111,20 @@ pub fn Room.overdue_timer(self, now: MonotonicTime, turn_limit: Duration) -> Tim
   if now - began >= turn_limit { timer } else { none }
 }
 
-pub fn Room.end_overdue_turn(edit self) -> List<Message> {
+pub fn Room.expire(edit self, timer: Timer) -> List<Message> {
+  match timer {
+    :turn => @end_overdue_turn()
+    :last_chance(client) => @put_out(client)
+    :absence(client) => @leave(client)
+  }
+}
+
+fn Room.put_out(edit self, client: ClientId) -> List<Message> {
+  if @member(client).is_away() { return @leave(client) }
+  [Message { to: client, text: "You've missed too many turns in a row.\n" }] + @leave(client)
+}
+
+fn Room.end_overdue_turn(edit self) -> List<Message> {
   // Running out of time costs a player the rest of one turn, and nothing more.
   claim old @race is some(before) and @race is some(after) and after.is_after_turn(before)
 

@@ -65,7 +65,15 @@ pub fn Race.is_home(self, pod: Pod) -> Bool {
   @sea.whales_of(pod).is_empty()
 }
 
-spec fn Race.is_turn_fresh(self) -> Bool { @may_shove and @swum.is_empty() }
+pub spec fn Race.is_turn_fresh(self) -> Bool { @may_shove and @swum.is_empty() }
+
+// Whether the pod whose turn it is has shoved or swum in it. A swim gives up the turn's shove, so
+// either one leaves the pod unable to shove.
+pub fn Race.has_moved(self) -> Bool {
+  claim result == not @is_turn_fresh()
+
+  not @may_shove
+}
 
 // Whether the turn is the one that follows `pod`'s on `day`. That's the next pod's if there is one,
 // or else the first pod's on the next day, unless the race is over.

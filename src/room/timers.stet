@@ -34,7 +34,7 @@ spec fn Room.has_stayed_away(
 spec fn Room.is_missing_third_turn(self, client: ClientId) -> Bool {
   @race is some(game)
     and @is_turn_of(client)
-    and game.may_shove
+    and game.is_turn_fresh()
     and (any member in @members {
       member.player == :person(client)
         and (any day in member.missed_days { day == game.day - 1 })
@@ -56,7 +56,8 @@ fn Room.turn_timer(self) -> Timer {
   client = mover.client() else return :turn
   has_missed_two = [1, 2].all(ago => mover.missed_days.any(day => day == game.day - ago))
   has_company = @members.any(member => member.is_person() and member.client() != client)
-  if game.may_shove and has_missed_two and has_company { :last_chance(client) } else { :turn }
+  is_last_chance = not game.has_moved() and has_missed_two and has_company
+  if is_last_chance { :last_chance(client) } else { :turn }
 }
 
 // Of the timers that have run out, this is the one that ran out first. The order matters, since the
@@ -133,7 +134,7 @@ fn Room.end_overdue_turn(edit self) -> List<Message> {
     and @members.size == (old @members).size
     and every at, before in old @members {
       @members[at]
-        == if before.pod == game.turn and game.may_shove {
+        == if before.pod == game.turn and game.is_turn_fresh() {
           Member { ..before, missed_days: before.missed_days + [game.day] }
         } else {
           before
@@ -141,7 +142,7 @@ fn Room.end_overdue_turn(edit self) -> List<Message> {
     }
 
   pod = @game().turn else panic("a finished race is overdue")
-  if @game().may_shove {
+  if not @game().has_moved() {
     day = @game().day
     @player_of(pod).missed_days.push(day)
   }

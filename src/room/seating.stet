@@ -75,7 +75,9 @@ spec fn Room.is_last_against_computers(self, client: ClientId) -> Bool {
 
 pub fn Room.leave(edit self, client: ClientId) -> List<Message> {
   claim @members.map(member => member.player)
-    == (old @members).map(member => member.player).filter(other => other != :person(client))
+      == (old @members).map(member => member.player).filter(other => other != :person(client)) by {
+    players_are_without(old @members, @members, (old self).member(client))
+  }
 
   // A watcher's leaving doesn't touch the race. A player's clears it only if it was over, or would
   // be left to computers.
@@ -96,7 +98,15 @@ pub fn Room.leave(edit self, client: ClientId) -> List<Message> {
     old @race is some(before) and after.is_after_forfeit(before, leaving)
   }
 
-  @unseat(@member(client))
+  leaver = @member(client)
+  pod = leaver.pod else return @unseat(leaver.name)
+  if not @is_racing() {
+    @leave_finished_race(leaver.name)
+  } else if @has_only_computers_against(pod) {
+    @call_off(leaver.name)
+  } else {
+    @forfeit(leaver.name, pod)
+  }
 }
 
 pub fn Room.remove_computer(edit self, name: Str) -> List<Message> {
@@ -107,41 +117,110 @@ pub fn Room.remove_computer(edit self, name: Str) -> List<Message> {
   claim if succeeds {
     @members.map(member => member.name)
       == (old @members).map(member => member.name).filter(other => other != name)
+  } by {
+    names_are_without(old @members, @members, name)
   }
 
   if @is_racing() { fail Refusal.race_is_on }
-  @unseat(
-    @members.first_where(member => member.name == name and not member.is_person())
-      else fail Refusal.no_such_computer
-  )
+  leaver = @members.first_where(member => member.name == name and not member.is_person())
+    else fail Refusal.no_such_computer
+  if leaver.pod is none { @unseat(leaver.name) } else { @leave_finished_race(leaver.name) }
 }
 
-fn Room.unseat(edit self, leaver: Member) -> List<Message> {
-  proved require @members.has(leaver)
-  claim @members.map(member => (member.name, member.player))
-    == (old @members).filter(member => member != leaver).map(member => (member.name, member.player))
+// The race goes too, since its result would name a player who's gone.
+fn Room.leave_finished_race(edit self, name: Name) -> List<Message> {
+  claim is_without(old @members, @members, name) and @race is none
 
-  was_racing = @is_racing()
-  farewell = @tell_all("{leaver.name} leaves.\n")
-  @members.retain(member => member.name != leaver.name)
-  leaving = leaver.pod else return farewell
-  is_called_off = was_racing and has_only_computers_racing(@members)
-  if not is_called_off and edit @race is some(game) and not game.is_over() {
-    events = game.withdraw(leaving)
-    return farewell + @announce(events)
-  }
-
-  @race = none  // Even a finished race goes, since its result would name a player who's gone.
-  for edit member in @members {
-    member.pod = none
-    member.key = none
-  }
-
-  if not is_called_off { return farewell }
-  farewell + @tell_all("The race is called off. Type start for another.\n")
+  @clear_race()
+  @unseat(name)
 }
 
-fn has_only_computers_racing(members: [Member]) -> Bool {
-  members.any(member => member.pod is not none)
-    and members.all(member => member.pod is none or not member.is_person())
+fn Room.has_only_computers_against(self, pod: Pod) -> Bool {
+  @members.any(member => member.has_rival_pod(pod))
+    and not @members.any(member => member.has_rival_pod(pod) and member.is_person())
+}
+
+fn Member.has_rival_pod(self, pod: Pod) -> Bool { @pod is some(own) and own != pod }
+
+// The leaver has gone by the time that the others are told.
+fn Room.call_off(edit self, name: Name) -> List<Message> {
+  claim is_without(old @members, @members, name) and @race is none
+
+  @clear_race()
+  @unseat(name) + @tell_all("The race is called off. Type start for another.\n")
+}
+
+// The race goes on without this pod, or ends as usual if it was the last.
+fn Room.forfeit(edit self, name: Name, pod: Pod) -> List<Message> {
+  proved require @is_racing() and not @has_only_computers_against(pod)
+  proved require any member in @members { member.name == name and member.pod == pod }
+  claim is_without(old @members, @members, name)
+  claim every member in @members { (old @members).has(member) }
+  claim old @race is some(before) and @race is some(after) and after.is_after_forfeit(before, pod)
+
+  edit game = @race else panic("the room has no race")
+  events = game.withdraw(pod)
+  edit leaver = @members.first_where(member => member.pod == pod) else panic("a pod has no player")
+  leaver.give_up_pod()
+  prove seats_of(@members) == seats_of(old @members)
+  @unseat(name) + @announce(events)
+}
+
+fn Room.clear_race(edit self) {
+  claim seats_of(@members) == seats_of(old @members)
+  claim @race is none and every member in @members { member.pod is none }
+
+  @race = none
+  for edit member in @members { member.give_up_pod() }
+}
+
+fn Member.give_up_pod(edit self) {
+  @pod = none
+  @key = none
+}
+
+// Takes out a member who has no pod, so it never touches the race.
+fn Room.unseat(edit self, name: Name) -> List<Message> {
+  proved require every member in @members { member.name != name or member.pod is none }
+  claim is_without(old @members, @members, name) and identical(@race, old @race)
+  claim every member in @members { member.name != name and (old @members).has(member) }
+
+  farewell = @tell_all("{name} leaves.\n")
+  @members.retain(member => member.name != name)
+  farewell
+}
+
+spec fn seats_of(members: [Member]) -> [(Name, Player)] {
+  members.map(member => (member.name, member.player))
+}
+
+// Whether just the member of this name has gone, and the others are in the same order.
+spec fn is_without(before: [Member], after: [Member], name: Str) -> Bool {
+  seats_of(after) == seats_of(before).filter(seat => seat.0 != name)
+}
+
+// These two lemmas say the same of the names alone, and of the players alone.
+proof fn names_are_without(before: [Member], after: [Member], name: Str) {
+  require is_without(before, after, name)
+  claim after.map(member => member.name)
+    == before.map(member => member.name).filter(other => other != name)
+
+  prove every count in 0..=before.size {
+    seats_of(before[..count]).filter(seat => seat.0 != name).map(seat => seat.0)
+      == before[..count].map(member => member.name).filter(other => other != name)
+  }
+
+  prove after.map(member => member.name) == seats_of(after).map(seat => seat.0)
+}
+
+proof fn players_are_without(before: [Member], after: [Member], leaver: Member) {
+  require is_without(before, after, leaver.name)
+  require every member in before {
+    (member.name == leaver.name) == (member.player == leaver.player)
+  }
+
+  claim after.map(member => member.player)
+    == before.map(member => member.player).filter(other => other != leaver.player)
+
+  prove after.map(member => member.player) == seats_of(after).map(seat => seat.1)
 }

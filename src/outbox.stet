@@ -9,6 +9,8 @@ const max_news_size = 256 << 10
 const max_talk_size = 64 << 10
 const max_talk_piece_size = 4 << 10
 
+pub const max_size = max_news_size + max_talk_size
+
 pub type Kind = news | talk
 
 // Whole lines of one kind. A piece of talk is sent or left out as a whole, so it's kept small.
@@ -67,7 +69,7 @@ test "talk keeps its place among the news, and none follows a goodbye" {
     == ["news ab", "talk cd", "news e"]
 }
 
-test "an outbox holds 64 KB of talk in small pieces, which takes no room from the news" {
+test "an outbox holds 64 KB of talk in small pieces, which takes no space from the news" {
   var outbox = Outbox()
   for _ in 0..100 { outbox.add(:talk, "t".repeat(1024)) }
   expect outbox.pieces == List.filled(16, Piece { kind: :talk, text: "t".repeat(4096) })

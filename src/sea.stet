@@ -145,7 +145,7 @@ pub fn Sea.shove(edit self, nudged: FloeId, direction: Direction) -> List<FloeId
 
 // A place holds one whale, but one that comes from under the ice is never kept out. Otherwise a
 // rival could swim into its last open water.
-fn Sea.has_room_for(self, whale: Whale, cell: Cell) -> Bool {
+fn Sea.has_space_for(self, whale: Whale, cell: Cell) -> Bool {
   @is_under_ice(whale) or not @whales.any((_, taken) => taken == cell)
 }
 
@@ -171,7 +171,7 @@ pub fn Sea.breathing_places(self, whale: Whale) -> List<Cell> {
   // A whale under the ice can always come up.
   claim if @is_under_ice(whale) { not result.is_empty() }
 
-  @reach(whale).keys().filter(cell => @ice.is_open(cell) and @has_room_for(whale, cell))
+  @reach(whale).keys().filter(cell => @ice.is_open(cell) and @has_space_for(whale, cell))
 }
 
 pub fn Sea.swim(edit self, whale: Whale, to: Cell) fails Refusal {
@@ -195,7 +195,7 @@ pub fn Sea.swim(edit self, whale: Whale, to: Cell) fails Refusal {
   from = @whales.get(whale) else fail Refusal.no_such_whale
   if not @ice.is_open(to) { fail Refusal.not_open_water }
   if not @reach(whale).has(to) { fail Refusal.too_far }
-  if not @has_room_for(whale, to) { fail Refusal.place_taken }
+  if not @has_space_for(whale, to) { fail Refusal.place_taken }
   proof @ice.pack.chart.route_has_no_shortcut(from, to, @breath(whale))
 
   if to.is_in_bay() { @whales.retain((other, _) => other != whale) } else { @whales[whale] = to }

@@ -13,10 +13,14 @@ import ./room { ClientId }
 const max_line_size = 256
 const max_silence = 1h
 
-// If talk could fill a socket, the next write would wait, and might time out. This leaves room for
+// If talk could fill a socket, the next write would wait, and might time out. This leaves space for
 // a few screens of news even in one that holds 32 KB.
 const max_talk_backlog = 16 << 10
 const max_talk_wait = 250ms  // The client's own lines aren't read meanwhile.
+
+// The listener takes only as many connections as it has this much memory for. It allows for a full
+// outbox, and 64 KB for the connection's task and buffers.
+const memory_per_connection = outbox.max_size + (64 << 10)
 
 const greeting: Str = "Room to Breathe, a race under pack ice. Type join ROOM NAME, or help.\n"
 
@@ -25,7 +29,7 @@ pub const options: listener.Options = listener.Options {
   idle_timeout: max_silence,
   shutdown_timeout: 4s,
   files_per_connection: 0,
-  memory_per_connection: 384 << 10,
+  memory_per_connection,
   limits: tasks.Limits { cpu: :per_slice(10s), memory: 4 << 20 },
 }
 
@@ -64,14 +68,14 @@ pub fn handle_connection(edit connection: listener.Connection) {
 fn send_outbox(edit connection: listener.Connection, outbox: Outbox) {
   deadline = Clock.monotonic() + max_talk_wait
   for piece in outbox.pieces {
-    if piece.kind is :news or wait_for_room(edit connection, piece.text.size, deadline) {
+    if piece.kind is :news or wait_to_catch_up(edit connection, piece.text.size, deadline) {
       connection.send(piece.text)
     }
   }
 }
 
 // Returns false if the client is still too far behind for this much talk at the deadline.
-fn wait_for_room(
+fn wait_to_catch_up(
   edit connection: listener.Connection,
   size: Size,
   deadline: MonotonicTime,

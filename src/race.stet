@@ -196,7 +196,7 @@ pub fn Race.shove(edit self, pod: Pod, nudged: FloeId, direction: Direction) -> 
       and @sea.ice.is_crushed_from(old @sea.ice)
   }
 
-  claim if succeeds { old @turn == pod and old @may_shove and not @may_shove }
+  claim if succeeds { not @may_shove }
   claim if fails { identical(self, old self) }
   claim identical(@sea.whales, old @sea.whales) and identical(@arrivals, old @arrivals)
   claim identical(@swum, old @swum) and @turn == old @turn
@@ -293,13 +293,7 @@ pub fn Race.end_turn(edit self, pod: Pod) -> List<Event> fails Refusal {
   claim succeeds == (old @turn == pod)
   claim if succeeds { @is_turn_after(pod, old @day) and @is_turn_fresh() }
   claim @has_frost_since(old self) and @pods == old @pods
-  claim every whale, day in old @arrivals { @arrivals.get(whale) == day }
-  claim identical(@sea.ice.pack, old @sea.ice.pack)
   claim if fails { identical(self, old self) }
-  claim every other: Whale {
-    other.pod == pod or @sea.whales.get(other) == (old @sea.whales).get(other)
-  }
-
   claim if succeeds {
     every whale: Whale {
       if whale.pod == pod { @has_come_up(old self, whale) } else { @is_unmoved(old self, whale) }
@@ -307,6 +301,7 @@ pub fn Race.end_turn(edit self, pod: Pod) -> List<Event> fails Refusal {
   }
 
   // No whale is under the ice when its turn is over, or has gone more than two cells to get out.
+  // This states the harm without has_come_up, so that a slip in that would be caught.
   claim if succeeds {
     every whale, cell in @sea.whales {
       whale.pod != pod

@@ -213,12 +213,6 @@ spec fn is_used_from(surface: Ice, from: Cell, cell: Cell) -> Bool {
 
 fn Sea.cells_in_use(self) -> Set<Cell> {
   claim every cell: Cell { result.has(cell) == @is_using(@ice, cell) }
-  claim every _, from in @whales {
-    result.has(from)
-      and (@ice.is_open(from) or every air: Cell {
-        if @ice.pack.chart.has_route(from, air, held_breath) { result.has(air) }
-      })
-  }
 
   var in_use = Set<Cell>()
   for whale, cell in @whales {

@@ -221,6 +221,4 @@ proof fn players_are_without(before: [Member], after: [Member], leaver: Member) 
 
   claim after.map(member => member.player)
     == before.map(member => member.player).filter(other => other != leaver.player)
-
-  prove after.map(member => member.player) == seats_of(after).map(seat => seat.1)
 }

@@ -1,36 +1,115 @@
 # Room to Breathe
 
-A race of narwhals under pack ice, for one to four players, over TCP. All but one of them can be computers. Shove whole floes to open breathing cracks for your own pod, and to close those ahead of your rivals.
+Room to Breathe is a race of narwhals under pack ice, for one to four players. All but one of them can be computers. Each player leads a pod of three whales east across the sea to a bay. A whale can swim only so far before it needs open water, so you shove whole floes to open breathing cracks for your own pod, and to close those ahead of your rivals.
 
-## Running it
+This program is the game's server. Players reach it over TCP with any line-by-line client.
+
+## The rules
+
+Each player has one turn a day, in the order that they joined the room. On your turn you may shove one floe, and then swim each of your whales once.
+
+- **A shove** moves a floe by one cell, along with every floe in its way, and in theirs. It slides past any that are alongside or behind. If land or the edge of the sea blocks any of them, nothing moves. A shove is refused if it would leave any whale with no open water in reach.
+- **A swim** is one dive of up to four cells, in steps north, east, south or west. It goes under ice but around land, and open water on the way doesn't make it longer. It ends in open water that has no whale in it.
+- **A whale that a floe covers** has only two cells of breath, but may share a place with another whale. If it's still under the ice when its turn ends, it comes up by itself. It takes the place that's fewest rows and columns away, then the westernmost, then the northernmost.
+- **A narrow crack** is a cell of open water outside the bay, with ice, land or the edge on two opposite sides. It freezes after two nights in a row unused. It's in use if a whale is in it, or a covered whale could reach it. A floe crushes new ice, and leaves open water behind.
+- **A whale that surfaces in the bay,** which is the last two columns, leaves the sea and scores, even if it came up by itself. It gets 20 points on the first day, and one less on each day after.
+
+The race ends with the day on which a pod has all its whales in the bay, or with day 20. The best score wins, and a tie shares the win. If nobody who's still racing has scored, nobody wins.
+
+## Playing a race
+
+Build the server and start it:
 
     stet build
     tmp/main --listen 127.0.0.1:9000
 
-`--turn-seconds N` sets the time for a turn, from 1 to 900. It's 300 by default. Each player connects with a line-by-line client, such as `nc 127.0.0.1 9000`, and joins the same room. Here's a first turn, played alone:
+A turn lasts 300 seconds, unless you add `--turn-seconds N` with a number from 1 to 900. The server exits with 2 for a bad option, and with 1 if it can't listen. It saves nothing, so stopping it ends every race.
 
-    join arctic ann
-    start 1
-    shove M west
-    swim 1 c3
-    swim 2 e4
-    swim 3 h5
+Each player connects, as with `nc 127.0.0.1 9000`, and joins the same room. Here ann plays her first turn against a computer. She types what follows each `>`, and `...` stands for lines that are left out. Your key will differ from hers.
 
-After that shove, the north-west corner of the map is:
+```
+> join arctic ann
+ann joins. In the room: ann.
+Type start when everyone is here, or add NAME for a computer rival.
+> add hal
+hal joins. In the room: ann, hal (easy).
+> start 1
+ann starts a race on sea 1.
+If you lose your connection, type: resume arctic k3x9q0m2ab
 
-        1  2  3  4  5  6  7  8  9 10 11 12
+Day 1 of 20. A whale that reaches the bay today scores 20.
+                                                                     -bay-
+    1  2  3  4  5  6  7  8  9 10 11 12 13 14 15 16 17 18 19 20 21 22 23 24
 
-    a  () () () ~~ ~~ ~~ ~~ ~~ ~~ ~~ #####
-         +--+  +-----------+  +--------+
-    b  ()|@1|()|           |~~|        |~~
-         |  |  |           |  |     +--+--
-    c  ()|  |()|    L      |~~| D   |
-         |  +--+--+  +-----+  |     |
-    d  ()| M   |()|  |     |~~|     |    H
-         |     |  +--+     |  |  +--+
-    e  @2|     |()|    G   |~~|  |
+a  () () () () () ~~ ~~ ~~ ~~ ~~ ##### ~~ ~~ ~~ ~~ ~~ ~~ ~~ ~~ ~~ ~~ ~~ ~~  a
+        +--+-----------+  +--------+     +--------------+-----------+
+b  () @1|  |           |~~|        |~~ ~~|              |           |~~ ~~  b
+        |  |           |  |     +--+--+  +--+           |           |
+c  () &1|  |    L      |~~| D   |     |~~|  |    B      |       C   |~~ ~~  c
+        |  +--+  +-----+  |     |     +--+  |  +-----+--+--+--+--+  |
+d  () ()| M   |  |     |~~|     |    H   |  |  |~~ ~~|     |~~|  |  |~~ ~~  d
+        |     +--+     |  |  +--+     +--+  +--+-----+  +--+  |  +--+
+e  @2 ()|     |    G   |~~|  |        |        |     |  |~~ ~~|     |~~ ~~  e
+        +-----+  +-----+  +--+--+-----+     +--+  +--+  |  +--+     |
+f  &2 ()|     |  |     |########|       N   |    I|    J|~~|    A   |~~ ~~  f
+        |     +--+     |        +--+  +-----+     |     |  +--+     |
+g  () ()|    K   |     |~~ ~~ ~~ ~~|  |     |     |     |~~ ~~|     |~~ ~~  g
+        |     +--+     +--+     +--+--+     |  +--+     |     +-----+
+h  () @3|     |()|    E   |~~ ~~|       F   |  |~~|     |~~ ~~ ~~ ~~ ~~ ~~  h
+        +-----+  +--+     |     +--+        +--+  +--+  |
+i  () &3 () () () ~~|     |~~ ~~ ~~|        |~~ ~~ ##|  |~~ ~~ ~~ ~~ ~~ ~~  i
+                    +-----+        +--------+      ##+--+
+j  () () () () ~~ ~~ ~~ ~~ ~~ ~~ ~~ ~~ ~~ ~~ ~~ ~~ ##### ~~ ~~ ~~ ~~ ~~ ~~  j
 
-`~~` is open water, `::` is water that freezes tonight if it's then an unused narrow crack, `//` is new ice and `##` is land. `()` and `(:` mark the breathing places that your pod can reach. Each floe has an outline and a letter. The pods are `@`, `&`, `%` and `$`, and here `@1` is under floe M.
+    1  2  3  4  5  6  7  8  9 10 11 12 13 14 15 16 17 18 19 20 21 22 23 24
+~~ water  :: freezing  () (: in reach  // new ice  ## land  @1 whale  A floe
+ann has 0 points: @1 b2, @2 e1, @3 h2.
+hal has 0 points: &1 c2, &2 f1, &3 i2.
+@1 can reach a5 a4 a3 a2 d2 e2 f2 a1 b1 c1 d1
+@2 can reach d2 e2 f2 g2 a1 b1 c1 d1 g1 h1 i1
+@3 can reach h5 i5 i4 j4 i3 j3 d2 e2 f2 g2 j2 g1 h1 i1 j1
+Shoves: A:nesw B:ne C:ne D:ew E:nsw F:es G:nsw H:ew I:e J:e
+Shoves: K:nsw L:nsw M:nsw N:e
+Your turn: shove, swim or end.
+> shove M west
+ann shoves M west.
+...
+a  () () () ~~ ~~ ~~ ~~ ~~ ~~ ~~ ##### ~~ ~~ ~~ ~~ ~~ ~~ ~~ ~~ ~~ ~~ ~~ ~~  a
+     +--+  +-----------+  +--------+     +--------------+-----------+
+b  ()|@1|()|           |~~|        |~~ ~~|              |           |~~ ~~  b
+     |  |  |           |  |     +--+--+  +--+           |           |
+c  ()|&1|()|    L      |~~| D   |     |~~|  |    B      |       C   |~~ ~~  c
+     |  +--+--+  +-----+  |     |     +--+  |  +-----+--+--+--+--+  |
+d  ()| M   |()|  |     |~~|     |    H   |  |  |~~ ~~|     |~~|  |  |~~ ~~  d
+     |     |  +--+     |  |  +--+     +--+  +--+-----+  +--+  |  +--+
+e  @2|     |()|    G   |~~|  |        |        |     |  |~~ ~~|     |~~ ~~  e
+...
+@1, under the ice, can reach a3 b3 c3 a2 a1 b1 c1
+@2 can reach d4 e4 c3 f2 g2 a1 b1 c1 d1 g1 h1 i1
+@3 can reach h5 i5 i4 j4 i3 j3 f2 g2 j2 g1 h1 i1 j1
+Your turn: swim or end.
+> swim 1 c3
+@1 swims from b2 to c3.
+@2 can reach d4 e4 f2 g2 a1 b1 c1 d1 g1 h1 i1
+@3 can reach h5 i5 i4 j4 i3 j3 f2 g2 j2 g1 h1 i1 j1
+Your turn: swim or end.
+> swim 2 e4
+@2 swims from e1 to e4.
+@3 can reach h5 i5 i4 j4 i3 j3 f2 g2 j2 e1 g1 h1 i1 j1
+Your turn: swim or end.
+> swim 3 h5
+@3 swims from h2 to h5.
+&1 swims from c2 to b3.
+&2 swims from f1 to f2.
+&3 swims from i2 to i6.
+Night falls.
+
+Day 2 of 20. A whale that reaches the bay today scores 19.
+...
+Your turn: shove, swim or end.
+```
+
+On the map, `~~` is open water, `//` is new ice and `##` is land. `::` is water that freezes tonight if it's then an unused narrow crack. `()` and `(:` mark the breathing places that your pod can reach, in those two kinds of water. Each floe has an outline and a letter, and the pods are `@`, `&`, `%` and `$`. The lines that begin `Shoves:` give the ways that each floe may be shoved, so `B:ne` means north or east. Ann's shove opens a crack in column 3, and covers both `@1` and hal's `&1`.
 
 | Command | What it does |
 |-|-|
@@ -47,23 +126,15 @@ After that shove, the north-west corner of the map is:
 | `say TEXT` | Tells everyone in your room, as in `ann says: TEXT` |
 | `leave`, `quit`, `help` | Leaves the room, leaves the server, or lists the rules |
 
-A refused command is answered by a line that begins with `No:`, and changes nothing.
+A refused command is answered by a line that begins with `No:`, and changes nothing. That includes a line that's mistyped or is over 256 bytes, and the connection stays open.
 
-## Talking
-
-Any person in a room can type `say good luck` at any time, even while watching. Everyone who's there hears one line, `ann says: good luck`. It's no move, and the turn's clock runs on. The text can be in any script, in UTF-8, but can't have a control character such as a tab, and the whole line has to fit in 256 bytes. During a race, it's refused if it has your key in it.
-
-You can say 10 lines in any 30 seconds. More get `No: you've said too much. Try again shortly.`, and nobody else hears them. The other refusals come first, and refused lines don't count. The count is your own. It lasts through a resume and a new race, and begins afresh when you join a room.
-
-Nothing that's said is kept, so somebody who's away or joins later never hears it. Computers don't answer.
-
-If a flood of talk comes faster than you can take it, you miss some of it. You still get all the news of the race, and you aren't dropped.
+A room has four places. Anyone who knows its name may join it, and anyone in it may start a race. Somebody who joins during a race takes a place, watches, and plays in the next. If you type `leave` or `quit` during your race, you forfeit at once: your whales and your score are gone, and the others play on.
 
 ## Computer rivals
 
 Between races, anyone in a room can type `add hal` or `add ivy hard` to seat a computer, and `remove hal` to take it out. A computer takes a name and one of the four places, and has its turn in the order of joining. It stays from race to race, until the room's last person leaves.
 
-It plays by the same rules as you, as soon as its turn comes, and you hear its moves as you would anyone's. It never uses chance, so the same sea, seats and moves give the same race. If the last person racing forfeits, the race is called off, with no result. Any watchers hear `The race is called off. Type start for another.`, and the computers keep their places. Somebody who's away is still racing.
+It plays by the same rules as you, as soon as its turn comes, and you hear its moves as you would anyone's. It never uses chance, so the same sea, seats and moves give the same race. If the last person racing against computers forfeits, the race is called off, with no result. Any watchers hear `The race is called off. Type start for another.`, and the computers keep their places.
 
 A whale's *best place* is the easternmost that it may swim to, and the northernmost in a tie. It's *stuck* if it has no place in a column east of its own.
 
@@ -77,97 +148,72 @@ A whale's *best place* is the easternmost that it may swim to, and the northernm
 
 In two-pod races on seas 0 to 99, once in each seat, hard beats a player who follows easy's rule in 187 of the 200.
 
+## Talking
+
+Any person in a room can type `say good luck` at any time, even while watching. Everyone who's there hears one line, `ann says: good luck`. It's no move, and the turn's clock runs on. The text can be in any script, in UTF-8, but can't have a control character such as a tab. During a race, it's refused if it has your key in it. Nothing that's said is kept, so somebody who's away or joins later never hears it. Computers don't answer.
+
+You can say 10 lines in any 30 seconds. More get `No: you've said too much. Try again shortly.`, and nobody else hears them. The other refusals come first, and refused lines don't count. The count is your own. It lasts through a resume and a new race, and begins afresh when you join a room.
+
 ## If you lose your connection
 
-As a race starts, each player is told a line such as `resume arctic k3x9q0m2ab`, with a key of their own. Keep it to yourself, since anyone who types it takes over your pod. It works until you leave or the race ends.
+As a race starts, each person in it is told a line such as `resume arctic k3x9q0m2ab`, with a key of their own. Keep it to yourself, since anyone who types it takes over your pod. It works until you leave or the race ends.
 
-If your connection drops, connect again and type that line. You carry on where you were, even in the middle of a turn. If the old connection is still open, it's closed.
+If your connection drops while you're racing, you're *away*. You're still in the race and the room, and you keep your pod, score, name and place. Connect again and type that line, and you carry on where you were, even in the middle of a turn. If the old connection is still open, it's closed. Somebody who isn't racing just leaves the room when their connection ends.
 
-Turns and their clock run while you're away. After the length of a turn you forfeit, unless all your whales are home. If the race ends first, you count in its result. `leave` and `quit` forfeit at once.
+Turns and their clock run while you're away. After the length of a turn you forfeit, unless all your whales are home. If the race ends first, you count in its result, and then leave the room.
 
 ## If you miss your turns
 
 A turn is *missed* if it runs out with no shove or swim accepted. If you miss a third or later turn in a row in one race, you're told `You've missed too many turns in a row.`, and forfeit as if you had typed `leave`. Your connection stays open. Talking, looking, trying and resuming don't break the row, but typing `end` in time does.
 
-That only happens while another person is in the room, even one who's watching or away. Alone, or with only computers, you can miss as many as you like.
+That only happens while another person is in the room, even one who's watching or away. If you're alone, or with only computers, you can miss as many as you like.
 
-## If you fall behind
+## If you fall behind or fall silent
 
-You're dropped if you read nothing for a minute while output waits, or if over 256 KB of news is waiting for you, beyond what your connection holds. Others' talk doesn't count toward that. What the others do in a whole race and the first day of the next comes to less, however fast they play. So if you pause for less than a minute and then catch up, you get all your news, in order.
+You're dropped if you read nothing for a minute while output waits, or if over 256 KB of news is waiting for you, beyond what your connection holds. What the others do in a whole race and the first day of the next comes to less, however fast they play. So if you pause for less than a minute and then catch up, you get all your news, in order.
 
-## The rules
+Others' talk doesn't count as news. If a flood of it comes faster than you can take it, you miss some of it, but you aren't dropped.
 
-- Each player has three whales, and one turn a day. On it you may shove one floe, and then swim each whale once.
-- **A shove** moves a floe by one cell, along with every floe in its way, and in theirs. If land or the edge of the sea blocks any of them, nothing moves. It's refused if it would leave any whale with no open water in reach.
-- **A swim** is up to four cells, in steps north, east, south or west, under ice but around land. It ends in open water that has no whale in it.
-- **A whale that a floe covers** has only two cells of breath, but may share a place with another whale. If it's still under the ice when its turn ends, it comes up by itself.
-- **A narrow crack** is a cell of open water outside the bay, with ice, land or the edge on two opposite sides. It freezes after two nights in a row unused. It's in use if a whale is in it, or a covered whale could reach it. A floe crushes new ice, and leaves open water behind.
-- **A whale that surfaces in the bay,** the last two columns, leaves the sea and scores: 20 on the first day, and one less on each day after.
-- The race ends with the day on which a pod has all its whales in the bay, or with day 20. The best score wins, and a tie shares the win.
+You're also dropped if you type nothing for an hour. That hour doesn't count while a race is on in your room. It starts afresh when the race ends or is called off, or when you're put out of it for missed turns.
 
-## What's proved
+## What's proved, and what's only tested
 
-**The ice**
-- Floes never overlap each other or land.
-- A shove is accepted exactly when the rules above allow it, and the allowed shoves that are worked out for a player are exactly those. One that's blocked or refused changes nothing.
-- A shove moves the nudged floe and just those in its way, each by one cell and in the same shape, and crushes just the frost that they cover. Swims, nights and players leaving move no floe.
-- The frost comes once between days, and freezes exactly the narrow cracks that were unused for two nights in a row. It never closes over a whale, or any of the bay.
+Stet's compiler proves some of these rules, which means that they hold for every sea and every order of moves. The rest are tested, which means that they held in all the cases that were tried.
 
-**The whales**
-- Every whale always has open water within two cells, whatever the shoves and the frost do.
-- A swim is allowed exactly when the rules above allow it, so none is longer than the whale's breath or crosses land. It puts the whale where it was sent. The breathing places that are worked out for a whale are exactly those it may swim to.
-- When a turn ends, each of that pod's covered whales comes up within two cells, at the place that NOTES.md gives, and no other whale moves.
-- A whale scores exactly when it surfaces in the bay, even if it came up by itself. It's then never at sea again.
+The proofs cover what the game decides once it knows who asked for what. Reading your line, passing it on under your name, and sending the answers are only tested. So is all that's printed, such as the map, the scores and the lists of places and shoves. It isn't proved that the server always finishes working out an answer.
 
-**The race**
-- A pod can shove, swim or end only on its turn. Until that turn ends it can't shove twice, shove after a swim, or swim a whale twice. Nothing that it does moves a rival's whale.
-- Turns go round in the order of joining, and pass over a pod that has left. The day changes, and the race ends, exactly when the rules above say.
-- A pod's score is the sum of its three whales' points. The winners are the pods with the best score of those still racing, if any of them has scored.
-- A room has at most four members, with different names. Each pod in its race belongs to just one of them, and a member's move is accepted exactly when their own pod may make it. A player's leaving clears the race exactly when it was over or would be left to computers, and otherwise takes their pod out.
-- A room carries out the move that it accepts, and ends the turn once the pod's last whale has swum. Unless it's a forfeit for missed turns, running out of time ends just that turn. A forfeit moves nobody else's whales.
-- In the rules of a race, no shove, swim, end of a turn or forfeit can panic.
+**The ice.** It's proved that floes never overlap each other or land, and that a shove is accepted exactly when the rules allow it. A shove moves the nudged floe and just those in its way, by one cell and in the same shape, and crushes just the frost that they cover. A refused one changes nothing, and no swim, night or forfeit moves a floe. Each night freezes exactly the cracks that the rules say, and never closes over a whale or the bay. How a new sea is laid out, and that you get the sea you asked for, are only tested.
 
-**Dropping and resuming**
-- Marking a player as away, or taking them back, changes nothing in the race or its clock, and nobody's name, pod, key or missed turns.
-- A room accepts a resume exactly when a race is on, the key is one of its players', and that player hasn't resumed too often in the last minute. The new connection takes that player's place, and nobody else's.
-- A room finds a player to have been away too long only after the length of a turn, and never with all their whales home. It always finds a turn or an absence that has run out, if there's one.
+**The whales.** It's proved that every whale always has open water within two cells, and that a swim is accepted exactly when the rules allow it, and puts the whale where you sent it. A whale that's still covered when its turn ends comes up where the rules say. A whale scores exactly when it surfaces in the bay, and only once.
 
-**Missed turns**
-- A room notes a turn that runs out as missed exactly when it had no shove or swim, and against its own player. A new race starts with none.
-- When a turn has run out, a room finds that its player forfeits exactly when it had no shove or swim, their last two were missed, and another person is in the room. Putting them out is only tested.
+**Turns and scores.** It's proved that you can move only on your turn, with at most one shove and then one swim for each whale, and that nothing you do moves a rival's whale. Your turn ends when you end it or your last whale has swum. Turns go round in the order of joining, and pass over anyone who has left. The day changes, the race ends, and the scores and winners are worked out exactly as the rules say.
 
-**Computers**
-- A computer's shove and swims are never refused, and choosing them can't panic. The race applies them by the same rules as a person's. Its turn moves no other pod's whale, and then passes to the pod that's next.
-- A room that's asked to play its computers goes on until the turn is a person's or the race is over. It does nothing if the turn is a person's already.
-- A race that's on always has a person in it, even if they're away. So the computers never play on past the next day.
-- An easy computer's choice for a whale is its best place, or to stay exactly when it's stuck in open water.
-- A room adds a computer exactly when no race is on, the name is valid and a person of that name could join. It removes one exactly when no race is on and a computer has that name, and everyone else stays.
-- A computer has no key and is never away, and no resume takes its place.
+**Joining and leaving.** It's proved that a room has at most four members, with different names, and that each pod belongs to just one of them. A watcher's leaving doesn't touch the race. A racer's leaving calls the race off exactly when only computers would be left in it, and otherwise moves nobody else's whales. That a room goes when its last person does is only tested.
 
-**Talking**
-- What you say is addressed to the people in your room who aren't away, and to nobody else.
-- It's one line: your name, `says:` and your text, with no line feed inside it. A client may still wrap it, or break it at a Unicode line separator.
-- A room accepts what you say exactly when it doesn't have your working key in it and your count has a line left, and then counts it. A resume or a new race leaves your count as it was.
-- Talking changes nothing in any room but your own count, so no race, shove, swim or clock, and nobody else's lines.
-- You're dropped for falling behind exactly when over 256 KB of news is waiting for you, and talk doesn't count toward that. That others can't cause so much news in a minute is only tested.
+**Computers.** It's proved that a computer can be added or removed only between races, that its moves are always ones that the rules allow, and that it moves only its own whales. A race that's on always has a person in it. Once the computers begin to play, they go on until the turn is a person's or the race is over, and never past the next day. An easy one chooses each whale's place as its second step says. Nobody can take a computer over with a key. The compiler also checks that it chooses its moves with no clock and no chance. That it plays as soon as its turn comes, makes the moves that it chose, follows the other steps given for its level, and plays well and quickly is only tested.
 
-**Where the proofs stop.** They're about the rules in a race, and about how a room applies them. They don't cover the code around those, or show that a call ends. So these are only tested:
-- Reading a line, and passing it on under the right player's name to the right room.
-- Which text `say` accepts, that it's passed on as you typed it, and finding your key in it.
-- Delivering talk, telling it apart from news, and leaving it out for somebody who can't keep up. Leaving it out needs a system that reports how much a client has yet to receive, as Linux and macOS do.
-- Whether a connection's ending makes its player away or makes them leave, and closing a connection that has been replaced.
-- That keys are random, and that each is shown only to its player.
-- Starting the clocks and acting on them, which of two that have run out comes first, and sending away those who are still absent when a race ends.
-- Asking a room to play its computers after each change, and ending the room when its last person leaves.
-- That a computer plays at the level you asked for, and makes the moves that it chose. Which shove it picks, the order of its whales, where a hard one swims, and how well and how fast it plays. That it uses no clock and no random numbers is checked by the compiler.
-- Dropping a connection that's silent for an hour, and the numbers in the limits on connections, joins, resumes, talk and players who are away.
-- The layout of new seas, and which one a race is on.
-- The map and the messages, including the places, shoves and scores as they're printed.
+**Lost connections.** It's proved that going away and resuming change nothing in the race or its clock, and nobody's name, pod, key or missed turns. A resume is accepted exactly when the race is on, the key is a player's, and that player hasn't resumed too often. It takes over that player's place, and nobody else's. That a dropped connection makes you away, that your old one is closed when you resume, and that your key is random and shown only to you are only tested.
 
-It's checked at run time that a new floe or whale is put on clear water, and that no connection is in a room twice.
+**Running out of time.** The verdicts on time are proved. You're judged to have been away too long only after the length of a turn, and never with all your whales home. You're judged to have missed too many turns exactly when the rule above says, and otherwise running out of time costs you just the rest of that turn. Starting the clocks, checking them each second, choosing between two that have both run out, and acting on a verdict are only tested. So is the hour of silence.
 
-test/play.py plays whole races against a separate referee written from the rules above, including rough ones in which whales are left under the ice and players hang up, resume and drop out. test/fill.py fills the server with 1,000 players, and 1,000 more who are away. test/computers.py has the same referee check 260 races with computers, compares easy's moves with its rule, and counts hard's wins. test/busy.py times a `look` while 50 rooms each race three hard computers, and as 490 racers leave at once. test/flood.py plays turns while two watchers talk without pause, and times a slow reader's turn in a flood. test/pause.py has a watcher read nothing through talk, a whole race and the first day of the next.
+**Talking.** It's proved that what you say is addressed to just the people in your room who aren't away, as one line that begins with your name. (A client may still wrap it, or break it at a Unicode line separator.) Talking changes nothing in any room but your own count of lines, which a resume or a new race leaves as it was. Which text is accepted, that it's passed on as you typed it, and finding your key in it are only tested.
 
-## Where things are
+**Falling behind.** It's proved that you're judged to have too much waiting exactly when there's over 256 KB of news, however much talk there is. Telling others' talk from news is only tested, as is the promise that they can't cause so much news in a minute. So is leaving out talk for a slow reader, which needs a system that reports how much a client has yet to receive, as Linux and macOS do. The numbers in the limits on talk, joins, resumes, connections and players who are away are only tested too.
 
-The rules use no network and no clock. Each of these files in src/ builds on those before it: **grid** (cells), **chart** (land and routes), **pack** (floes), **ice** (frost), **sea** (whales) and **race** (turns and scores). **generate** lays out a new sea, and **drawing** and **report** show a race. **command** parses a line, **outlook** and **computer** choose a computer's moves, **resume_key** makes a player's key, **room** and **lobby** hold the players, **outbox** holds what each has yet to be sent, and **talk** handles a connection.
+## For its next programmer
+
+SPEC.md is the brief. NOTES.md has the rules that must always hold, and the finer ones that this page leaves out. `stet prove --thorough` proves the claims, and `stet test --thorough --scripts` runs every test. `stet prove --list-claims` gives the claims' exact words. Two rules are checked as the server runs: a new floe or whale is put on clear water, and no connection is in a room twice.
+
+The game's rules use no network and no clock. Each of these files in src/ builds on those before it: **grid** (cells), **chart** (land and routes), **pack** (floes), **ice** (frost), **sea** (whales) and **race** (turns and scores). **generate** lays out a new sea, **drawing** and **report** show a race, and **outlook** and **computer** choose a computer's moves.
+
+**command** parses a line, and **refusal** has the reasons for refusing one. **room** holds a few players and their race, and has a part in src/room/ for each of its jobs. **resume_key** makes a player's key. **lobby** holds all the rooms and connections, **outbox** holds what each connection has yet to be sent, and **session** handles one connection.
+
+A module's tests are in it or beside it. The scenes in src/scenes/ run the whole server on a simulated network and clock, and one of them plays the example above. The scripts in test/ run the built server over real sockets:
+
+- play.py plays whole races against referee.py, which is written separately from the rules above. In some, whales are left under the ice, and players hang up, resume and drop out.
+- computers.py has that referee check 260 races with computers, compares easy's moves with its rule, and counts hard's wins.
+- fill.py fills the server with 1,000 players, and 1,000 more who are away.
+- busy.py times a `look` while 50 rooms each race three hard computers, and as 490 racers leave at once. It needs the optimized build that `--thorough` makes.
+- flood.py plays turns while two watchers talk and rejoin without pause, and times a slow reader's turn in a flood.
+- pause.py has a watcher read nothing through talk, a whole race and the first day of the next.
+- narrow.py checks which talk reaches somebody who pauses on a connection that holds little.

@@ -150,7 +150,7 @@ In two-pod races on seas 0 to 99, once in each seat, hard beats a player who fol
 
 ## Talking
 
-Any person in a room can type `say good luck` at any time, even while watching. Everyone who's there hears one line, `ann says: good luck`. It's no move, and the turn's clock runs on. The text can be in any script, in UTF-8, but can't have a control character such as a tab. During a race, it's refused if it has your key in it. Nothing that's said is kept, so somebody who's away or joins later never hears it. Computers don't answer.
+Any person in a room can type `say good luck` at any time, even while watching. Everyone who's there hears one line, `ann says: good luck`. It's no move, and the turn's clock runs on. The text can be in any script, in UTF-8, but can't have a control character such as a tab. During a race, it's refused if it has your key in it, in capitals or not. Nothing that's said is kept, so somebody who's away or joins later never hears it. Computers don't answer.
 
 You can say 10 lines in any 30 seconds. More get `No: you've said too much. Try again shortly.`, and nobody else hears them. The other refusals come first, and refused lines don't count. The count is your own. It lasts through a resume and a new race, and begins afresh when you join a room.
 
